@@ -1,0 +1,98 @@
+// Where everyone and everything is, what they weigh, and the tilt that comes of it.
+import ./platform { Square, Tilt }
+
+pub table Climber | title: Str | weight: u8 {
+  ana             | "Ana"      | 6
+  ben             | "Ben"      | 8
+}
+
+pub fn Climber.partner(self) -> Climber {
+  if self is :ana { :ben } else { :ana }
+}
+
+// The weight is without any water that's been poured in.
+pub table Thing | weight: u8 {
+  stove         | 2
+  water         | 1
+  kettle        | 1
+  oats          | 2
+  mug           | 1
+  bag           | 4
+}
+
+pub type Place = floor(Square) | held(Climber)
+
+// The weight of the water in a thing, or of the breakfast in a climber.
+pub type Portion = u8
+
+pub data Person { square: Square, eaten: Portion = 0 }
+pub data Item { place: Place, contents: Portion = 0 }
+
+// The people are in the order of Climber, and the items in the order of Thing.
+pub data Layout { people: [Person; 2], items: [Item; 6] }
+
+pub fn Layout.person(self, climber: Climber) -> Person { @people[Int(climber)] }
+pub fn Layout.item(self, thing: Thing) -> Item { @items[Int(thing)] }
+
+pub fn Layout.climber_weight(self, climber: Climber) -> Int {
+  Int(climber.weight) + @person(climber).eaten
+}
+
+pub fn Layout.thing_weight(self, thing: Thing) -> Int { Int(thing.weight) + @item(thing).contents }
+
+// A thing that's held weighs on its holder's square.
+pub fn Layout.square_of(self, thing: Thing) -> Square {
+  match @item(thing).place {
+    :floor(square) => square
+    :held(climber) => @person(climber).square
+  }
+}
+
+pub fn Layout.tilt(self) -> Tilt {
+  claim result.right == tilt_right(self) and result.out == tilt_out(self)
+
+  var tilt = Tilt {}
+  for climber in Climber.all {
+    tilt = tilt.with_weight(@climber_weight(climber), @person(climber).square)
+  }
+
+  for thing in Thing.all {
+    tilt = tilt.with_weight(@thing_weight(thing), @square_of(thing))
+  }
+
+  tilt
+}
+
+// The tilt as a pair of scales would find it: each climber is weighed along with what they hold,
+// and then each thing on the floor.
+pub spec fn tilt_right(layout: Layout) -> Int {
+  Climber.all.sum(
+    climber => laden_weight(layout, climber) * layout.people[Int(climber)].square.right
+  )
+    + Thing.all.sum(thing => match layout.items[Int(thing)].place {
+      :floor(square) => full_weight(layout, thing) * square.right
+      :held(_) => 0
+    })
+}
+
+pub spec fn tilt_out(layout: Layout) -> Int {
+  Climber.all.sum(climber => laden_weight(layout, climber) * layout.people[Int(climber)].square.out)
+    + Thing.all.sum(thing => match layout.items[Int(thing)].place {
+      :floor(square) => full_weight(layout, thing) * square.out
+      :held(_) => 0
+    })
+}
+
+spec fn laden_weight(layout: Layout, climber: Climber) -> Int {
+  climber.weight
+    + layout.people[Int(climber)].eaten
+    + Thing.all.sum(thing => if layout.items[Int(thing)].place == :held(climber) {
+      full_weight(layout, thing)
+    } else {
+      0
+    })
+}
+
+spec fn full_weight(layout: Layout, thing: Thing) -> Int {
+  thing.weight + layout.items[Int(thing)].contents
+}

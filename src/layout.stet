@@ -48,6 +48,44 @@ pub fn Layout.square_of(self, thing: Thing) -> Square {
   }
 }
 
+pub fn Layout.thing_at(self, place: Place) -> Thing? {
+  claim match result {
+    some(thing) => @item(thing).place == place
+    none => every item in @items { item.place != place }
+  }
+
+  Thing.all.first_where(thing => @item(thing).place == place)
+}
+
+pub fn Layout.held_by(self, climber: Climber) -> Thing? { @thing_at(:held(climber)) }
+
+pub type Occupant = climber(Climber) | thing(Thing)
+
+// Returns who or what takes up the square's floor.
+pub fn Layout.occupant(self, square: Square) -> Occupant? {
+  claim (result is none) == is_free(self, square)
+
+  for climber in Climber.all {
+    if @person(climber).square == square { return :climber(climber) }
+  }
+
+  :thing(try @thing_at(:floor(square)))
+}
+
+pub spec fn is_free(layout: Layout, square: Square) -> Bool {
+  (every person in layout.people { person.square != square })
+    and (every item in layout.items { item.place != :floor(square) })
+}
+
+// No square has two occupants, and nobody holds two things.
+pub fn Layout.is_tidy(self) -> Bool {
+  @people[0].square != @people[1].square
+    and (@items.all(item => @people.all(person => item.place != :floor(person.square))))
+    and (every i in 0..6 {
+      every j in 0..i { @items[i].place != @items[j].place }
+    })
+}
+
 pub fn Layout.tilt(self) -> Tilt {
   claim result.right == tilt_right(self) and result.out == tilt_out(self)
 

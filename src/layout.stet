@@ -10,14 +10,15 @@ pub fn Climber.partner(self) -> Climber {
   if self is :ana { :ben } else { :ana }
 }
 
-// The weight is without any water that's been poured in.
-pub table Thing | weight: u8 {
-  stove         | 2
-  water         | 1
-  kettle        | 1
-  oats          | 2
-  mug           | 1
-  bag           | 4
+// The weight is without any water that's been poured in. That water spills when the floor is
+// steeper than `spills_past`. Nothing is ever poured into the stove or the bag.
+pub table Thing | weight: u8 | spills_past: Int? {
+  stove         | 2          | none
+  water         | 1          | 14
+  kettle        | 1          | 8
+  oats          | 2          | 11
+  mug           | 1          | 6
+  bag           | 4          | none
 }
 
 pub type Place = floor(Square) | held(Climber)
@@ -101,9 +102,32 @@ pub fn Layout.tilt(self) -> Tilt {
   tilt
 }
 
+// Returns the tilt that the thing spills past, or none if it has nothing to spill.
+pub fn Layout.spill_limit(self, thing: Thing) -> Int? {
+  if @item(thing).contents > 0 { thing.spills_past } else { none }
+}
+
+pub fn Layout.spills(self) -> List<Thing> {
+  claim every thing: Thing { result.has(thing) == would_spill(self, thing) }
+
+  steepness = @tilt().steepness()
+  Thing.all.filter(thing => @spill_limit(thing) is some(limit) and steepness > limit)
+}
+
+pub spec fn would_spill(layout: Layout, thing: Thing) -> Bool {
+  layout.item(thing).contents > 0
+    and thing.spills_past is some(limit)
+    and not is_level(layout, limit)
+}
+
+pub spec fn is_level(layout: Layout, limit: Int) -> Bool {
+  -limit <= tilt_right(layout) <= limit and -limit <= tilt_out(layout) <= limit
+}
+
 // The tilt as a pair of scales would find it: each climber is weighed along with what they hold,
 // and then each thing on the floor.
 pub spec fn tilt_right(layout: Layout) -> Int {
+  opaque
   Climber.all.sum(
     climber => laden_weight(layout, climber) * layout.people[Int(climber)].square.right
   )
@@ -114,6 +138,7 @@ pub spec fn tilt_right(layout: Layout) -> Int {
 }
 
 pub spec fn tilt_out(layout: Layout) -> Int {
+  opaque
   Climber.all.sum(climber => laden_weight(layout, climber) * layout.people[Int(climber)].square.out)
     + Thing.all.sum(thing => match layout.items[Int(thing)].place {
       :floor(square) => full_weight(layout, thing) * square.out

@@ -1,25 +1,54 @@
 // A breakfast in progress. Every action goes through `Morning.after`.
-import ./layout { Climber, Layout, Thing, would_spill }
+import ./chores { Chore, Task, is_at_hand, total_portions }
+import ./layout { Climber, Layout, Thing, is_level, would_spill }
 import ./moves { Move }
 
-pub type Morning { pub readonly layout: Layout }
+pub type Morning { pub readonly layout: Layout, pub readonly tasks_left: List<Task> }
   claim @layout.is_tidy()
   claim every thing: Thing { not would_spill(@layout, thing) }
+
+pub type Deed = move(Move) | chore(Chore)
+pub data Action { climber: Climber, deed: Deed }
 
 // The action would have led to this layout, in which these things spill.
 pub data Spill { things: List<Thing>, layout: Layout }
 
-pub fn Morning.new(layout: Layout) -> Morning {
+pub type OutOfTurn = finished | next_is(Task)
+
+pub fn Morning.new(layout: Layout, tasks: [Task]) -> Morning {
   require layout.is_tidy(), layout.spills().is_empty()
 
-  Morning { layout }
+  Morning { layout, tasks_left: tasks }
 }
 
+pub fn Morning.is_finished(self) -> Bool { @tasks_left.is_empty() }
+
 // Returns the next morning and leaves this one alone, so a refused action can't change anything.
-pub fn Morning.after(self, climber: Climber, move: Move) -> Morning {
-  layout = moves.make(@layout, climber, move)
+pub fn Morning.after(self, action: Action) -> Morning {
+  claim if succeeds { total_portions(result.layout) == total_portions(@layout) }
+  claim if succeeds and action.deed is :move(_) { result.tasks_left == @tasks_left }
+  claim if succeeds and action.deed is :chore(chore) {
+    @tasks_left.size > 0
+      and result.tasks_left == @tasks_left[1..]
+      and @tasks_left[0].chore == chore
+      and @tasks_left[0].climber != action.climber.partner()
+      and is_at_hand(@layout, action.climber, chore)
+      and is_level(@layout, if chore is :eat | :drink { 5 } else { 2 })
+  }
+
+  task = @tasks_left.first() else fail OutOfTurn.finished
+  var tasks_left = @tasks_left
+  layout = match action.deed {
+    :move(move) => moves.make(@layout, action.climber, move)
+    :chore(chore) => {
+      if not task.is_done_by(action.climber, chore) { fail OutOfTurn.next_is(task) }
+      _ = tasks_left.remove(0)
+      chores.perform(@layout, action.climber, chore)
+    }
+  }
+
   check_for_spills(layout)
-  Morning { layout }
+  Morning { layout, tasks_left }
 }
 
 fn check_for_spills(layout: Layout) {

@@ -12,13 +12,13 @@ pub fn Climber.partner(self) -> Climber {
 
 // The weight is without any water that's been poured in. That water spills when the floor is
 // steeper than `spills_past`. Nothing is ever poured into the stove or the bag.
-pub table Thing | weight: u8 | spills_past: Int? {
-  stove         | 2          | none
-  water         | 1          | 14
-  kettle        | 1          | 8
-  oats          | 2          | 11
-  mug           | 1          | 6
-  bag           | 4          | none
+pub table Thing | weight: u8 | slides_past: Int | spills_past: Int? {
+  stove         | 2          | 6                | none
+  water         | 1          | 9                | 14
+  kettle        | 1          | 8                | 8
+  oats          | 2          | 7                | 11
+  mug           | 1          | 6                | 6
+  bag           | 4          | 12               | none
 }
 
 pub type Place = floor(Square) | held(Climber)

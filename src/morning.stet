@@ -1,7 +1,8 @@
 // A breakfast in progress. Every action goes through `Morning.after`.
 import ./chores { Chore, Task, is_at_hand, total_portions }
 import ./layout { Climber, Layout, Thing, is_level, would_spill }
-import ./moves { Move }
+import ./moves { Move, is_handled }
+import ./slides { slid_as_warned }
 
 pub type Morning { pub readonly layout: Layout, pub readonly tasks_left: List<Task> }
   claim @layout.is_tidy()
@@ -26,6 +27,14 @@ pub fn Morning.is_finished(self) -> Bool { @tasks_left.is_empty() }
 // Returns the next morning and leaves this one alone, so a refused action can't change anything.
 pub fn Morning.after(self, action: Action) -> Morning {
   claim if succeeds { total_portions(result.layout) == total_portions(@layout) }
+  claim if succeeds {
+    every thing: Thing {
+      result.layout.item(thing).place == @layout.item(thing).place
+        or is_handled(@layout, result.layout, action.climber, thing)
+        or slid_as_warned(@layout, result.layout, thing)
+    }
+  }
+
   claim if succeeds and action.deed is :move(_) { result.tasks_left == @tasks_left }
   claim if succeeds and action.deed is :chore(chore) {
     @tasks_left.size > 0
@@ -38,7 +47,7 @@ pub fn Morning.after(self, action: Action) -> Morning {
 
   task = @tasks_left.first() else fail OutOfTurn.finished
   var tasks_left = @tasks_left
-  layout = match action.deed {
+  acted = match action.deed {
     :move(move) => moves.make(@layout, action.climber, move)
     :chore(chore) => {
       if not task.is_done_by(action.climber, chore) { fail OutOfTurn.next_is(task) }
@@ -47,6 +56,8 @@ pub fn Morning.after(self, action: Action) -> Morning {
     }
   }
 
+  // A slide only makes the floor steeper, so what would spill before it is found after it too.
+  layout = slides.settle(@layout, acted)
   check_for_spills(layout)
   Morning { layout, tasks_left }
 }

@@ -71,3 +71,25 @@ test "tasks are done in order, each by the climber that it names" {
   expect end.is_finished()
   expect end.moved(:ana, :put_down(:inward)) fails OutOfTurn.finished
 }
+
+test "a thing slides after the next action, unless that levels the floor" {
+  start = morning("""
+    .     .   ana+kettle .       .
+    stove .   bag        ben     .
+    .     mug oats       water:3 .
+    """)
+
+  expect start.moved(:ana, :shuffle(:left)).layout.square_of(:stove).right == -2
+  expect start.moved(:ben, :pick_up(:water)).layout.square_of(:stove).right == -1
+}
+
+test "an action is refused if the slide that follows it would spill something" {
+  start = morning("""
+    .     .   ana+kettle:1 .       .
+    stove .   bag          ben     .
+    .     mug oats         water:3 .
+    """)
+
+  expect start.layout.tilt() == Tilt { right: 7, out: -1 }
+  expect start.moved(:ben, :pick_up(:water)) fails Spill { things: [:kettle], .. }
+}

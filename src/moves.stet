@@ -62,19 +62,22 @@ fn free_square(layout: Layout, climber: Climber, direction: Direction) -> Square
   square
 }
 
-// The climber goes a square at most, and their partner stays put. A thing only changes place by
-// going between the climber's hands and a square that's next to them.
-pub spec fn is_within_reach(before: Layout, after: Layout, climber: Climber) -> Bool {
-  seat = before.person(climber).square
-  distance(seat, after.person(climber).square) <= 1
+// The climber goes a square at most, their partner stays put, and nothing else changes place
+// unless the climber handles it.
+spec fn is_within_reach(before: Layout, after: Layout, climber: Climber) -> Bool {
+  distance(before.person(climber).square, after.person(climber).square) <= 1
     and after.person(climber.partner()).square == before.person(climber.partner()).square
     and every thing: Thing {
       before.item(thing).place == after.item(thing).place
-        or (after.item(thing).place == :held(climber)
-          and distance(seat, before.square_of(thing)) == 1)
-        or (before.item(thing).place == :held(climber)
-          and distance(seat, after.square_of(thing)) == 1)
+        or is_handled(before, after, climber, thing)
     }
+}
+
+// The thing went between the climber's hands and a square that's next to them.
+pub spec fn is_handled(before: Layout, after: Layout, climber: Climber, thing: Thing) -> Bool {
+  seat = before.person(climber).square
+  (after.item(thing).place == :held(climber) and distance(seat, before.square_of(thing)) == 1)
+    or (before.item(thing).place == :held(climber) and distance(seat, after.square_of(thing)) == 1)
 }
 
 pub spec fn keeps_portions(before: Layout, after: Layout) -> Bool {

@@ -50,7 +50,19 @@ pub fn Tilt.with_weight(self, weight: Int, square: Square) -> Tilt {
 // The steeper of the two tilts, which is what every limit is compared with.
 pub fn Tilt.steepness(self) -> Int { max(@right.abs(), @out.abs()) }
 
+// Things slide down the steeper tilt, or along the wall if the two are equal.
+pub fn Tilt.downhill(self) -> Direction? {
+  if @out.abs() > @right.abs() {
+    return if @out > 0 { :outward } else { :inward }
+  }
+
+  if @right > 0 { :right } else if @right < 0 { :left } else { none }
+}
+
 expect Square { right: 0, out: 0 }.neighbor(:inward) == Square { right: 0, out: -1 }
 expect Square { right: 2, out: 0 }.neighbor(:right) is none
 expect not Square { right: 0, out: 0 }.reaches(Square { right: 1, out: 1 })
 expect Tilt { right: 3, out: -5 }.steepness() == 5
+expect Tilt { right: 3, out: -5 }.downhill() == :inward
+expect Tilt { right: -5, out: 5 }.downhill() == :left
+expect Tilt {}.downhill() is none

@@ -1,0 +1,19 @@
+test "every action reads back from the way that it's spelled" (action: Action) {
+  expect parse(spell(action)) == :act(action)
+}
+
+test "capitals, spaces and short forms make no difference" {
+  expect parse("  ANA \t Take  Kettle ") == parse("ana take kettle")
+  expect parse("b put o") == parse("ben put out")
+  expect parse("a up") == parse("ana in")
+  expect parse(" ") == :look
+}
+
+test "a mistake gets the advice that fits it" {
+  expect parse(each("dance", "look left", "é")) fails :unknown
+  expect parse(each("take kettle", "fill", "left")) fails :no_climber
+  expect parse(each("ana", "ana dance", "ana ben")) fails :no_deed
+  expect parse(each("ana take", "ana take ben", "ana take mug bag")) fails :no_thing
+  expect parse(each("ben put", "ben put mug", "ben put mug left")) fails :no_direction
+  expect parse(each("ben pass mug", "ben left left")) fails :extra_words
+}

@@ -46,7 +46,7 @@ pub fn Morning.after(self, action: Action) -> Morning {
   }
 
   task = @tasks_left.first() else fail OutOfTurn.finished
-  var tasks_left = @tasks_left
+  var tasks_left = copy @tasks_left
   acted = match action.deed {
     :move(move) => moves.make(@layout, action.climber, move)
     :chore(chore) => {

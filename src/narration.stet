@@ -28,7 +28,7 @@ pub fn tell(before: Morning, action: Action) -> Told {
   var text = "{action.climber.title} {describe(before.layout, action)}."
   for thing in Thing.all {
     if slid(before.layout, after.layout, thing) is some(slide) {
-      text.add(" The {thing.name} slid {slide.direction.word}!")
+      text.add("\nThe {thing.name} slid {slide.direction.word}!")
     }
   }
 

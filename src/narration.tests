@@ -40,7 +40,7 @@ test "a slide is told, and so is one that causes a refusal" {
     .     mug oats       water:3 .
     """
 
-  expect said(drawing, :fill, "ben take water") == "Ben takes the water. The stove slid right!"
+  expect said(drawing, :fill, "ben take water") == "Ben takes the water.\nThe stove slid right!"
   expect said(drawing.replace("kettle", "kettle:1"), :fill, "ben take water")
     == "that would spill the kettle.\nThe tilt would be 9° right and 5° in, once the stove had slid"
 }

@@ -1,0 +1,44 @@
+// Returns the reply to the last of the comma-separated lines.
+fn Game.play(edit self, script: Str) -> Text {
+  var reply = ""
+  for line in script.split(',') { reply = @respond(line) else panic("the game ended") }
+  reply
+}
+
+fn Game.follow_route(edit self) -> Text {
+  @play(@breakfast().route.map(action => commands.spell(action)).join(","))
+}
+
+test "an action is counted, and is followed by the platform" {
+  var game = Game.new(1)
+  reply = game.play("ana take water, ana fill")
+  expect reply.starts_with("Ana fills the kettle")
+  expect reply.contains("First Light: 1 of 5 tasks done, in 2 moves (par 19)")
+  expect reply.ends_with(game.play("look"))
+}
+
+test "a refusal, a mistake or help changes nothing" {
+  var game = Game.new(1)
+  _ = game.play(each("ana right", "ben left", "ana boil", "ben take", "dance", "help", "look"))
+  expect game == Game.new(1)
+}
+
+test "each breakfast can be played to its end" {
+  var game = Game.new(each(1..=breakfasts.all.size))
+  expect game.follow_route().contains("nothing was spilled. That's par.")
+  expect game.play("ana left") == "Refused: breakfast is over."
+}
+
+test "a longer way is told the par" {
+  var game = Game.new(1)
+  _ = game.play("ana take water, ana put in")
+  expect game.follow_route()
+    .contains("over in 21 moves, and nothing was spilled. It can be done in 19.")
+}
+
+test "everything fits in 80 columns" {
+  var game = Game.new(each(1..=breakfasts.all.size))
+  var text = "{game.welcome()}\n{help()}"
+  for action in copy game.breakfast().route { text.add("\n{game.play(commands.spell(action))}") }
+  expect text.lines().filter(line => line.char_count() > 80) == []
+}

@@ -1,0 +1,21 @@
+Commands begin with a climber, ana or ben:
+  ana left            shuffle one square: left, right, in or out
+  ana take kettle     take something within reach
+  ana put right       put it down on the next square that way
+  ana pass            hand it to the other climber
+  ana fill            do the next task: fill, boil, stir, brew, eat or drink
+Climbers and directions can be cut to a letter, as in "a l" or "b put o".
+
+Other commands:
+  look                show the platform again
+  help, quit
+
+How the platform works:
+  The numbers are weights. Each unit tips the floor 1° for every square that
+  it is from the middle: left or right, and also in or out. What a climber
+  holds or has swallowed weighs on their square.
+  An arm reaches the four squares around it, and a climber holds one thing.
+  Cooking needs the floor within 2° both ways, and eating within 5°.
+  A thing marked ~ can spill, and an action that would spill it is refused.
+  A thing marked with arrows would slide. It goes a square downhill after your
+  next action, unless that picks it up, blocks it or levels the floor enough.

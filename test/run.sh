@@ -1,0 +1,35 @@
+#!/bin/sh
+# Plays the built program, $PROGRAM, through a pipe.
+set -e
+
+expect_line() {
+  grep -qxF -- "$1" out || { echo "expected the line '$1' in:"; tail -n 40 out; exit 1; }
+}
+
+# The first breakfast, with one action that's blocked and one that would spill.
+"$PROGRAM" > out <<MOVES
+ana take water
+ana fill
+ben left
+ana put in
+ana take kettle
+ana boil
+ben in
+ben take oats
+ana left
+ana in
+ben out
+ben put right
+ben take bag
+ana stir
+ana put right
+ana take oats
+ana eat
+ana put left
+ben put in
+ben take oats
+ben eat
+MOVES
+expect_line "Refused: the bag would be in the way."
+expect_line "Refused: that would spill the kettle."
+expect_line "Breakfast is over in 19 moves, and nothing was spilled. That's par."

@@ -4,7 +4,18 @@ import ./layout { Climber, Thing }
 import ./morning { Action, Deed }
 import ./platform { Direction }
 
-pub type Command = act(Action) | look | help | quit
+pub type Command =
+  | act(Action)
+  | look
+  | undo(Count)
+  | restart
+  | list
+  | play(Int)
+  | next
+  | help
+  | quit
+
+pub type Count = Int where it >= 1
 
 pub table Mistake | advice: Str {
   unknown         | "I don't know that one. Type help to see the commands."
@@ -12,6 +23,8 @@ pub table Mistake | advice: Str {
   no_deed         | "A climber can go left, right, in or out, or take, put, pass or do a task."
   no_thing        | "Say what to take: stove, water, kettle, oats, mug or bag."
   no_direction    | "Say just where to put it: left, right, in or out."
+  no_count        | "Type undo by itself, or with a number of moves, as in: undo 3."
+  no_breakfast    | "Type play with a breakfast's number. Type list to see them."
   extra_words     | "That needs just two words, as in: ana pass, ana fill or ana left."
 }
 
@@ -20,6 +33,14 @@ pub fn parse(line: Str) -> Command {
   words = lowered.words().list()
   match words {
     [] | ["look"] => :look
+    ["undo" | "u"] => :undo(1)
+    ["undo" | "u", count] if count.to_int() is some(moves) and moves >= 1 => :undo(moves)
+    ["undo" | "u", ..] => fail Mistake.no_count
+    ["restart"] => :restart
+    ["list"] => :list
+    ["play", number] => :play(number.to_int() else fail Mistake.no_breakfast)
+    ["play", ..] => fail Mistake.no_breakfast
+    ["next"] => :next
     ["help" | "?"] => :help
     ["quit" | "exit"] => :quit
     else => :act(parse_action(words))

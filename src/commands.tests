@@ -15,5 +15,9 @@ test "a mistake gets the advice that fits it" {
   expect parse(each("ana", "ana dance", "ana ben")) fails :no_deed
   expect parse(each("ana take", "ana take ben", "ana take mug bag")) fails :no_thing
   expect parse(each("ben put", "ben put mug", "ben put mug left")) fails :no_direction
+  expect parse(
+    each("undo 0", "undo -1", "undo all", "undo 1 2", "undo 99999999999999999999")
+  ) fails :no_count
+  expect parse(each("play", "play tea", "play 1 2")) fails :no_breakfast
   expect parse(each("ben pass mug", "ben left left")) fails :extra_words
 }

@@ -1,6 +1,6 @@
 // One sitting at the game: it takes the player's lines, and returns what to print.
 import ./breakfasts { Breakfast }
-import ./commands
+import ./commands { Count, Mistake }
 import ./layout { Thing }
 import ./morning { Action, Morning }
 import ./narration
@@ -11,7 +11,8 @@ const help_text: Str = embed "help.txt"
 // A breakfast's position in the list, from 1.
 pub type Number = Int where 1 <= it <= breakfasts.all.size
 
-pub type Game { number: Number, morning: Morning, moves_made: Int = 0 }
+// `past` has the morning before each move so far, oldest first.
+pub type Game { number: Number, morning: Morning, past: List<Morning> = [] }
 
 pub fn Game.new(number: Number) -> Game {
   Game { number, morning: breakfasts.all[number - 1].start }
@@ -36,6 +37,11 @@ pub fn Game.respond(edit self, line: Str) -> Text? {
   match command {
     :act(action) => @act(action)
     :look => @view()
+    :undo(count) => @undo(count)
+    :restart => @begin(@number)
+    :list => breakfast_list()
+    :play(number) => @begin(Number.of(number) else return "{Mistake.no_breakfast.advice}")
+    :next => @begin(Number.of(@number + 1) else return "This is the last breakfast.")
     :help => help()
     :quit => none
   }
@@ -43,9 +49,22 @@ pub fn Game.respond(edit self, line: Str) -> Text? {
 
 fn Game.act(edit self, action: Action) -> Text {
   told = narration.tell(@morning, action) catch refused { return "Refused: {refused.reason}." }
-  @morning = told.morning
-  @moves_made += 1
+  @past.push(replace(edit @morning, told.morning))
   "{told.text}\n\n{@view()}"
+}
+
+fn Game.undo(edit self, count: Count) -> Text {
+  if @past.is_empty() { return "There's nothing to undo." }
+  if count > @past.size { return "You've only made {moves(@past.size)}." }
+  kept = @past.size - count
+  @morning = @past[kept]
+  @past.truncate(kept)
+  "Took back {moves(count)}.\n\n{@view()}"
+}
+
+fn Game.begin(edit self, number: Number) -> Text {
+  self = Game.new(number)
+  @introduction()
 }
 
 fn Game.introduction(self) -> Text {
@@ -62,22 +81,39 @@ fn Game.view(self) -> Text {
   breakfast = @breakfast()
   task_count = breakfast.start.tasks_left.size
   tasks_done = task_count - @morning.tasks_left.size
-  heading = "{breakfast.title}: {tasks_done} of {task_count} tasks done, in {@moves_made.with_noun("move", "moves")} (par {breakfast.route.size})"
-  drawing = "{heading}\n{screen.draw(@morning)}"
+  progress = "{tasks_done} of {task_count} tasks done, in {moves(@past.size)}"
+  drawing = "{breakfast.title}: {progress} (par {breakfast.route.size})\n{screen.draw(@morning)}"
   if @morning.is_finished() { "{drawing}\n\n{@ending()}" } else { drawing }
 }
 
 fn Game.ending(self) -> Text {
   par = @breakfast().route.size
-  verdict = if @moves_made < par {
+  verdict = if @past.size < par {
     "That beats par!"
-  } else if @moves_made == par {
+  } else if @past.size == par {
     "That's par."
   } else {
     "It can be done in {par}."
   }
 
-  "Breakfast is over in {@moves_made} moves, and nothing was spilled. {verdict}"
+  onward = if @number < breakfasts.all.size {
+    "Type next for tomorrow's breakfast."
+  } else {
+    "Ana and Ben fold the platform, and climb the last pitch into the sun."
+  }
+
+  "Breakfast is over in {moves(@past.size)}, and nothing was spilled. {verdict}\n{onward}"
+}
+
+fn moves(count: Int) -> Text { count.with_noun("move", "moves") }
+
+fn breakfast_list() -> Text {
+  var text = "Type play and a number:"
+  for index, breakfast in breakfasts.all {
+    text.add("\n  {index + 1}. {breakfast.title} (par {breakfast.route.size})")
+  }
+
+  text
 }
 
 fn help() -> Text {

@@ -36,6 +36,38 @@ test "a longer way is told the par" {
     .contains("over in 21 moves, and nothing was spilled. It can be done in 19.")
 }
 
+test "undo takes back moves, with their slides and tasks" {
+  var game = Game.new(each(1..=breakfasts.all.size))
+  var earlier = List<Game>()
+  for action in copy game.breakfast().route {
+    earlier.push(game)
+    _ = game.play(commands.spell(action))
+  }
+
+  expect game.play("undo").starts_with("Took back 1 move.") and game == earlier[earlier.size - 1]
+  expect game.play("undo 3").starts_with("Took back 3 moves.") and game == earlier[earlier.size - 4]
+  _ = game.play("undo {game.past.size}")
+  expect game == earlier[0]
+}
+
+test "undo doesn't go back before the start" {
+  var game = Game.new(1)
+  expect game.play("undo") == "There's nothing to undo."
+  expect game.play("ana take water, undo 2") == "You've only made 1 move."
+  expect game.past.size == 1
+}
+
+test "restart, play and next each begin a breakfast afresh" {
+  var game = Game.new(1)
+  expect game.play("ana take water, restart").starts_with("Breakfast 1 of 5")
+    and game == Game.new(1)
+  expect game.play("ana take water, next").starts_with("Breakfast 2 of 5") and game == Game.new(2)
+  expect game.play("list").contains("5. Summit Day (par 34)")
+  expect game.play("play 5, next") == "This is the last breakfast."
+  expect game.play(each("play 0", "play 6")) == Mistake.no_breakfast.advice
+  expect game == Game.new(5)
+}
+
 test "everything fits in 80 columns" {
   var game = Game.new(each(1..=breakfasts.all.size))
   var text = "{game.welcome()}\n{help()}"

@@ -134,6 +134,17 @@ fn parse_route(text: Str) -> List<Action> {
   }))
 }
 
+// Returns the route's next action, if the route passes through this morning.
+pub fn Breakfast.next_on_route(self, morning: Morning) -> Action? {
+  var on_route = @start
+  for action in @route {
+    if on_route == morning { return action }
+    on_route = on_route.after(action) catch _ { panic("a route is never refused") }
+  }
+
+  none
+}
+
 fn Breakfast.is_finished_by_route(self) -> Bool {
   var morning = @start
   for action in @route {

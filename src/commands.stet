@@ -8,6 +8,7 @@ pub type Command =
   | act(Action)
   | look
   | undo(Count)
+  | hint
   | restart
   | list
   | play(Int)
@@ -36,6 +37,7 @@ pub fn parse(line: Str) -> Command {
     ["undo" | "u"] => :undo(1)
     ["undo" | "u", count] if count.to_int() is some(moves) and moves >= 1 => :undo(moves)
     ["undo" | "u", ..] => fail Mistake.no_count
+    ["hint"] => :hint
     ["restart"] => :restart
     ["list"] => :list
     ["play", number] => :play(number.to_int() else fail Mistake.no_breakfast)

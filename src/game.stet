@@ -38,6 +38,7 @@ pub fn Game.respond(edit self, line: Str) -> Text? {
     :act(action) => @act(action)
     :look => @view()
     :undo(count) => @undo(count)
+    :hint => @hint()
     :restart => @begin(@number)
     :list => breakfast_list()
     :play(number) => @begin(Number.of(number) else return "{Mistake.no_breakfast.advice}")
@@ -60,6 +61,21 @@ fn Game.undo(edit self, count: Count) -> Text {
   @morning = @past[kept]
   @past.truncate(kept)
   "Took back {moves(count)}.\n\n{@view()}"
+}
+
+// There's no search here, so a player who has left the known route is led back to it.
+fn Game.hint(self) -> Text {
+  if @morning.is_finished() { return "There's nothing left to do but the washing up." }
+  breakfast = @breakfast()
+  if breakfast.next_on_route(@morning) is some(action) { return "Try: {commands.spell(action)}" }
+  for index, earlier in reverse @past {
+    if breakfast.next_on_route(earlier) is some(action) {
+      return "Your way may work, but it's off the route that I know.\n"
+        + "Try: undo {@past.size - index}, and then {commands.spell(action)}"
+    }
+  }
+
+  panic("every game begins on its route")
 }
 
 fn Game.begin(edit self, number: Number) -> Text {

@@ -68,6 +68,27 @@ test "restart, play and next each begin a breakfast afresh" {
   expect game == Game.new(5)
 }
 
+test "a hint gives the next move, or the way back to the route" {
+  var game = Game.new(1)
+  expect game.play("hint") == "Try: ana take water"
+  expect game.play("ana take water, ben in, ben out, hint") == "Try: ana fill"
+  expect game.play("ben in, ben take oats, hint").ends_with("Try: undo 2, and then ana fill")
+}
+
+test "following the hints finishes a breakfast, whatever was done before" (
+  number: Number,
+  wandering: List<Action>,
+) {
+  var game = Game.new(number)
+  for action in wandering { _ = game.play(commands.spell(action)) }
+  for _ in 0..game.breakfast().route.size {
+    (_, advice) = game.play("hint").cut_text("Try: ")
+    if advice is some(lines) { _ = game.play(lines.replace("and then", "")) }
+  }
+
+  expect game.morning.is_finished()
+}
+
 test "everything fits in 80 columns" {
   var game = Game.new(each(1..=breakfasts.all.size))
   var text = "{game.welcome()}\n{help()}"

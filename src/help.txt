@@ -9,6 +9,7 @@ Climbers and directions can be cut to a letter, as in "a l" or "b put o".
 Other commands:
   look                show the platform again
   undo, undo 3        take back a move, or several
+  hint                show the next move of a route that finishes
   restart             start this breakfast again
   list, play 2, next  see the breakfasts, or go to another
   help, quit

@@ -7,6 +7,8 @@ pub table Climber | title: Str | weight: u8 {
 }
 
 pub fn Climber.partner(self) -> Climber {
+  claim result != self
+
   if self is :ana { :ben } else { :ana }
 }
 

@@ -1,7 +1,7 @@
 // A breakfast in progress. Every action goes through `Morning.after`.
 import ./chores { Chore, Task, is_at_hand, total_portions }
 import ./layout { Climber, Layout, Thing, is_level, would_spill }
-import ./moves { Move, is_handled }
+import ./moves { Move, goes_a_square_at_most, is_handled }
 import ./slides { slid_as_warned }
 
 pub type Morning { pub readonly layout: Layout, pub readonly tasks_left: List<Task> }
@@ -26,7 +26,16 @@ pub fn Morning.is_finished(self) -> Bool { @tasks_left.is_empty() }
 
 // Returns the next morning and leaves this one alone, so a refused action can't change anything.
 pub fn Morning.after(self, action: Action) -> Morning {
+  claim if fails Spill(spill) {
+    not spill.things.is_empty()
+      and every thing: Thing { spill.things.has(thing) == would_spill(spill.layout, thing) }
+  }
+
   claim if succeeds { total_portions(result.layout) == total_portions(@layout) }
+  claim if succeeds {
+    goes_a_square_at_most(@layout, result.layout, action.climber)
+  }
+
   claim if succeeds {
     every thing: Thing {
       result.layout.item(thing).place == @layout.item(thing).place

@@ -62,15 +62,17 @@ fn free_square(layout: Layout, climber: Climber, direction: Direction) -> Square
   square
 }
 
-// The climber goes a square at most, their partner stays put, and nothing else changes place
-// unless the climber handles it.
-spec fn is_within_reach(before: Layout, after: Layout, climber: Climber) -> Bool {
+// The climber goes a square at most, and their partner stays put.
+pub spec fn goes_a_square_at_most(before: Layout, after: Layout, climber: Climber) -> Bool {
   distance(before.person(climber).square, after.person(climber).square) <= 1
     and after.person(climber.partner()).square == before.person(climber.partner()).square
-    and every thing: Thing {
-      before.item(thing).place == after.item(thing).place
-        or is_handled(before, after, climber, thing)
-    }
+}
+
+// Nothing else changes place unless the climber handles it.
+spec fn is_within_reach(before: Layout, after: Layout, climber: Climber) -> Bool {
+  goes_a_square_at_most(before, after, climber) and every thing: Thing {
+    before.item(thing).place == after.item(thing).place or is_handled(before, after, climber, thing)
+  }
 }
 
 // The thing went between the climber's hands and a square that's next to them.

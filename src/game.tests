@@ -95,3 +95,15 @@ test "everything fits in 80 columns" {
   for action in copy game.breakfast().route { text.add("\n{game.play(commands.spell(action))}") }
   expect text.lines().filter(line => line.char_count() > 80) == []
 }
+
+test "any line gets a reply, unless it's quit" (lines: List<Text>) {
+  var game = Game.new(1)
+  for line in lines {
+    reply = game.respond(line)
+    if reply is some(text) {
+      expect not text.is_empty()
+    } else {
+      expect commands.parse(line) == :quit
+    }
+  }
+}

@@ -33,3 +33,13 @@ MOVES
 expect_line "Refused: the bag would be in the way."
 expect_line "Refused: that would spill the kettle."
 expect_line "Breakfast is over in 19 moves, and nothing was spilled. That's par."
+
+# A long sitting, a huge line, and an undo of the whole of it.
+{
+  awk 'BEGIN { for (i = 0; i < 10000; i++) print "ben in\nben out" }'
+  head -c 10000000 /dev/zero | tr '\0' x
+  printf '\nhint\nundo 20000\n'
+} | "$PROGRAM" | tail -n 40 > out
+expect_line "I don't know that one. Type help to see the commands."
+expect_line "Try: ana take water"
+expect_line "Took back 20,000 moves."

@@ -17,3 +17,22 @@
    more level floor than eating.
 5. Nothing slides unless I was warned first.
 6. Every breakfast can be finished from its starting arrangement.
+
+## Other rules that a player would notice
+- A limit applies to each direction of tilt separately, and a tilt that equals it is allowed.
+- A task's limit is on the tilt before the task. Filling the kettle counts as cooking, and drinking
+  counts as eating.
+- Only a thing with water, tea or porridge in it can spill, and it does so whether or not it's held.
+- The stove has to be on the floor to be used. What's poured into may be in the partner's hands.
+- A climber can take a thing from their partner's hands, which is the same as being passed it.
+- A thing slides one square down the steeper tilt, or along the wall if the two are equal. The rim,
+  a climber or another thing stops it, so nothing falls off. It doesn't slide yet if the action
+  changed which way it would go.
+- Things slide one at a time, in the order stove, water, kettle, oats, mug, bag, and each slide
+  counts toward the tilt for the next.
+- A refused action isn't a move, and nothing slides after it.
+- A player can get stuck, and `undo` or `restart` is the way out. `hint` only knows one route, and
+  says how many moves to undo to rejoin it.
+- Once a breakfast is finished, actions are refused. Any breakfast can be chosen at any time, and
+  nothing is saved.
+- Capitals don't matter, `up` and `down` mean `in` and `out`, and an empty line is `look`.

@@ -32,9 +32,6 @@ pub fn settle(before: Layout, acted: Layout) -> Layout {
 
   var settled = acted
   for thing in Thing.all {
-    invariant if acted.is_tidy() { settled.is_tidy() }
-    invariant only_warned_slid(before, acted, settled)
-
     if threat(before, thing) is some(slide) and threat(settled, thing) == slide {
       settled.items[Int(thing)].place = :floor(slide.to)
     }

@@ -35,7 +35,7 @@ middle. `~` marks what can spill, and arrows mark what will slide after your nex
 stop it. Now `ben out` would be too much for the kettle:
 
     Refused: that would spill the kettle.
-    The tilt would be 8° right and 9° out, once the mug had slid.
+    The tilt would be 7° right and 9° out.
 
 | Type | To |
 |-|-|

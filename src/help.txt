@@ -22,4 +22,4 @@ How the platform works:
   Cooking needs the floor within 2° both ways, and eating within 5°.
   A thing marked ~ can spill, and an action that would spill it is refused.
   A thing marked with arrows would slide. It goes a square downhill after your
-  next action, unless that picks it up, blocks it or levels the floor enough.
+  next action, unless that picks it up, blocks it, or eases or turns the slope.

@@ -99,11 +99,10 @@ test "everything fits in 80 columns" {
 test "any line gets a reply, unless it's quit" (lines: List<Text>) {
   var game = Game.new(1)
   for line in lines {
+    is_quit = (commands.parse(line) == :quit) catch _ { false }
     reply = game.respond(line)
-    if reply is some(text) {
-      expect not text.is_empty()
-    } else {
-      expect commands.parse(line) == :quit
-    }
+    expect (reply is none) == is_quit and reply != ""
   }
+
+  expect game.respond("quit") is none
 }

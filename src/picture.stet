@@ -3,7 +3,6 @@
 // A picture has a line for each row, starting at the wall, and a word for each square: `.` if it's
 // empty, `ana`, `kettle`, `kettle:2` if that much is in it, or `ana+kettle` if she's holding it.
 // No picture comes from the player, so a bad one is a bug.
-import arrays
 import ./layout { Climber, Item, Layout, Person, Place, Portion, Thing }
 import ./platform { Square, half_depth, half_width }
 
@@ -23,13 +22,21 @@ pub fn parse(picture: Str) -> Layout {
     }
   }
 
-  Layout {
-    people: arrays.map(
-      Climber.all,
-      climber => people.get(climber) else panic("a climber is missing"),
-    ),
-    items: arrays.map(Thing.all, thing => items.get(thing) else panic("a thing is missing")),
+  // Each slot of this layout is overwritten below.
+  var layout = Layout {
+    people: [Person { square: Square { right: 0, out: 0 } }; 2],
+    items: [Item { place: :held(:ana) }; 6],
   }
+
+  for index, climber in Climber.all {
+    layout.people[index] = people.get(climber) else panic("a climber is missing")
+  }
+
+  for index, thing in Thing.all {
+    layout.items[index] = items.get(thing) else panic("a thing is missing")
+  }
+
+  layout
 }
 
 fn add_item(edit items: Map<Thing, Item>, word: Str, place: Place) {

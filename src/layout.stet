@@ -45,6 +45,10 @@ pub fn Layout.thing_weight(self, thing: Thing) -> Int { Int(thing.weight) + @ite
 
 // A thing that's held weighs on its holder's square.
 pub fn Layout.square_of(self, thing: Thing) -> Square {
+  claim @item(thing).place == :floor(result) or any climber: Climber {
+    @item(thing).place == :held(climber) and @person(climber).square == result
+  }
+
   match @item(thing).place {
     :floor(square) => square
     :held(climber) => @person(climber).square

@@ -1,5 +1,5 @@
 // What a climber can do with their own body and arms, and why they sometimes can't.
-import ./layout { Climber, Layout, Occupant, Place, Thing }
+import ./layout { Climber, Layout, Occupant, Place, Thing, is_free }
 import ./platform { Direction, Square, distance }
 
 pub type Move = shuffle(Direction) | pick_up(Thing) | put_down(Direction) | pass
@@ -13,6 +13,8 @@ pub type Obstacle =
 
 // Returns the layout after the move. Whether anything spills or slides is up to the caller.
 pub fn make(before: Layout, climber: Climber, move: Move) -> Layout {
+  claim succeeds == can_make(before, climber, move)
+  claim if succeeds and before.is_tidy() { is_made(before, result, climber, move) }
   claim if succeeds and before.is_tidy() { result.is_tidy() }
   claim if succeeds { is_within_reach(before, result, climber) }
   claim if succeeds { keeps_portions(before, result) }
@@ -60,6 +62,51 @@ fn free_square(layout: Layout, climber: Climber, direction: Direction) -> Square
   square = layout.person(climber).square.neighbor(direction) else fail Obstacle.rim
   if layout.occupant(square) is some(occupant) { fail Obstacle.in_the_way(occupant) }
   square
+}
+
+pub spec fn can_make(layout: Layout, climber: Climber, move: Move) -> Bool {
+  seat = layout.person(climber).square
+  match move {
+    :shuffle(direction) => has_room(layout, seat, direction)
+    :pick_up(thing) =>
+      is_empty_handed(layout, climber) and distance(seat, layout.square_of(thing)) == 1
+    :put_down(direction) =>
+      not is_empty_handed(layout, climber) and has_room(layout, seat, direction)
+    :pass => not is_empty_handed(layout, climber)
+      and is_empty_handed(layout, climber.partner())
+      and distance(seat, layout.person(climber.partner()).square) == 1
+  }
+}
+
+pub spec fn has_room(layout: Layout, from: Square, direction: Direction) -> Bool {
+  from.neighbor(direction) is some(square) and is_free(layout, square)
+}
+
+spec fn is_empty_handed(layout: Layout, climber: Climber) -> Bool {
+  every item in layout.items { item.place != :held(climber) }
+}
+
+// Everyone and everything is just where the move leaves it.
+spec fn is_made(before: Layout, after: Layout, climber: Climber, move: Move) -> Bool {
+  seat = before.person(climber).square
+  (every who: Climber {
+    if who == climber and move is :shuffle(direction) {
+      seat.neighbor(direction) == after.person(who).square
+    } else {
+      after.person(who).square == before.person(who).square
+    }
+  })
+    and every thing: Thing {
+      was = before.item(thing).place
+      now = after.item(thing).place
+      match move {
+        :pick_up(taken) if taken == thing => now == :held(climber)
+        :put_down(direction) if was == :held(climber) =>
+          now is :floor(square) and seat.neighbor(direction) == square
+        :pass if was == :held(climber) => now == :held(climber.partner())
+        else => now == was
+      }
+    }
 }
 
 // The climber goes a square at most, and their partner stays put.

@@ -20,10 +20,24 @@ pub table Direction | word: Str | by_right: Offset | by_out: Offset {
 // Returns the next square that way, or none at the rim.
 pub fn Square.neighbor(self, direction: Direction) -> Square? {
   claim if result is some(next) { distance(self, next) == 1 }
+  claim match direction {
+    :left => is_square(result, @right - 1, @out)
+    :right => is_square(result, @right + 1, @out)
+    :inward => is_square(result, @right, @out - 1)
+    :outward => is_square(result, @right, @out + 1)
+  }
 
   Square {
     right: try Column.of(@right + direction.by_right),
     out: try Row.of(@out + direction.by_out),
+  }
+}
+
+// It's the square at that position, or none if the position is off the platform.
+spec fn is_square(found: Square?, right: Int, out: Int) -> Bool {
+  match found {
+    some(square) => square.right == right and square.out == out
+    none => right.abs() > half_width or out.abs() > half_depth
   }
 }
 

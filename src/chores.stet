@@ -36,6 +36,8 @@ pub fn perform(before: Layout, climber: Climber, chore: Chore) -> Layout {
   }
 
   claim if succeeds { is_at_hand(before, climber, chore) }
+  claim if before.is_tidy() and can_perform(before, climber, chore) { succeeds }
+  claim if succeeds { is_served(before, result, climber, chore) }
   claim if succeeds { keeps_places(before, result) }
   claim if succeeds { total_portions(result) == total_portions(before) }
 
@@ -62,6 +64,11 @@ pub fn perform(before: Layout, climber: Climber, chore: Chore) -> Layout {
   after
 }
 
+pub spec fn can_perform(layout: Layout, climber: Climber, chore: Chore) -> Bool {
+  is_at_hand(layout, climber, chore)
+    and is_level(layout, if chore is :eat | :drink { 5 } else { 2 })
+}
+
 // The climber holds what the chore needs, and is next to whatever they pour it into or heat it on.
 pub spec fn is_at_hand(layout: Layout, climber: Climber, chore: Chore) -> Bool {
   seat = layout.person(climber).square
@@ -69,6 +76,27 @@ pub spec fn is_at_hand(layout: Layout, climber: Climber, chore: Chore) -> Bool {
     :pour(_, target) => distance(seat, layout.square_of(target)) == 1
     :heat => layout.item(:stove).place is :floor(square) and distance(seat, square) == 1
     :swallow(_) => true
+  }
+}
+
+// The right amount has gone from the right thing to the right place, and nothing else has changed.
+spec fn is_served(before: Layout, after: Layout, climber: Climber, chore: Chore) -> Bool {
+  (every thing: Thing {
+    after.item(thing).contents == before.item(thing).contents + gain(chore, thing)
+  })
+    and every who: Climber {
+      swallowed = if who == climber and chore is :eat | :drink { 1 } else { 0 }
+      after.person(who).eaten == before.person(who).eaten + swallowed
+    }
+}
+
+// This doesn't read the table of chores, so that a slip in one is caught by the other.
+spec fn gain(chore: Chore, thing: Thing) -> Int {
+  match (chore, thing) {
+    (:fill, :water) | (:stir, :kettle) | (:brew, :kettle) => -2
+    (:fill, :kettle) | (:stir, :oats) | (:brew, :mug) => 2
+    (:eat, :oats) | (:drink, :mug) => -1
+    else => 0
   }
 }
 

@@ -1,7 +1,7 @@
 // A breakfast in progress. Every action goes through `Morning.after`.
-import ./chores { Chore, Task, is_at_hand, total_portions }
+import ./chores { Chore, Hindrance, Task, can_perform, is_at_hand, total_portions }
 import ./layout { Climber, Layout, Thing, is_level, would_spill }
-import ./moves { Move, goes_a_square_at_most, is_handled }
+import ./moves { Move, Obstacle, can_make, goes_a_square_at_most, is_handled }
 import ./slides { slid_as_warned }
 
 pub type Morning { pub readonly layout: Layout, pub readonly tasks_left: List<Task> }
@@ -26,10 +26,20 @@ pub fn Morning.is_finished(self) -> Bool { @tasks_left.is_empty() }
 
 // Returns the next morning and leaves this one alone, so a refused action can't change anything.
 pub fn Morning.after(self, action: Action) -> Morning {
+  // An action is accepted just if it can be done and spills nothing, and then that's what happens.
+  claim succeeds == (can_do(self, action) and not spills_anything(outcome(@layout, action)))
+  claim if succeeds { result.layout == outcome(@layout, action) }
+
+  // If it can be done but would spill, the refusal has its outcome and all that spills there.
+  claim (fails Spill(_)) == (can_do(self, action) and spills_anything(outcome(@layout, action)))
+  claim if fails Spill(spill) { spill.layout == outcome(@layout, action) }
   claim if fails Spill(spill) {
     not spill.things.is_empty()
       and every thing: Thing { spill.things.has(thing) == would_spill(spill.layout, thing) }
   }
+
+  // Nor does anything spill in the moment between the deed and the slides.
+  claim if succeeds { not spills_anything(after_deed(@layout, action)) }
 
   claim if succeeds { total_portions(result.layout) == total_portions(@layout) }
   claim if succeeds {
@@ -65,7 +75,6 @@ pub fn Morning.after(self, action: Action) -> Morning {
     }
   }
 
-  // A slide only makes the floor steeper, so what would spill before it is found after it too.
   layout = slides.settle(@layout, acted)
   check_for_spills(layout)
   Morning { layout, tasks_left }
@@ -80,4 +89,30 @@ fn check_for_spills(layout: Layout) {
 
   things = layout.spills()
   if not things.is_empty() { fail Spill { things, layout } }
+}
+
+// It's the action's turn, and nothing is in its way or out of its reach.
+spec fn can_do(morning: Morning, action: Action) -> Bool {
+  morning.tasks_left.first() is some(task) and match action.deed {
+    :move(move) => can_make(morning.layout, action.climber, move)
+    :chore(chore) => task.chore == chore
+      and task.climber != action.climber.partner()
+      and can_perform(morning.layout, action.climber, chore)
+  }
+}
+
+// This and `outcome` call the code, but the claims on each of those calls fix its whole result.
+spec fn after_deed(layout: Layout, action: Action) -> Layout fails Obstacle | Hindrance {
+  match action.deed {
+    :move(move) => moves.make(layout, action.climber, move)
+    :chore(chore) => chores.perform(layout, action.climber, chore)
+  }
+}
+
+spec fn outcome(layout: Layout, action: Action) -> Layout fails Obstacle | Hindrance {
+  slides.settle(layout, after_deed(layout, action))
+}
+
+spec fn spills_anything(layout: Layout) -> Bool {
+  any thing: Thing { would_spill(layout, thing) }
 }

@@ -33,6 +33,18 @@ pub fn Game.welcome(self) -> Text {
 
 // Returns the reply, or none if the player has quit.
 pub fn Game.respond(edit self, line: Str) -> Text? {
+  claim if commands.parse(line) returns command {
+    match command {
+      :act(action) => is_played(old self, self, action)
+      :undo(count) => is_undone(old self, self, count)
+      :restart => self == Game.new(old @number)
+      :play(_) | :next => self == old self or self == Game.new(@number)
+      :look | :hint | :list | :help | :quit => self == old self
+    }
+  } else {
+    self == old self
+  }
+
   command = commands.parse(line) catch mistake { return "{mistake.advice}" }
   match command {
     :act(action) => @act(action)
@@ -46,6 +58,23 @@ pub fn Game.respond(edit self, line: Str) -> Text? {
     :help => help()
     :quit => none
   }
+}
+
+// An action that the rules accept is one more move, and one that they refuse changes nothing.
+spec fn is_played(before: Game, after: Game, action: Action) -> Bool {
+  if before.morning.after(action) returns next {
+    after.number == before.number
+      and after.morning == next
+      and after.past == before.past + [before.morning]
+  } else {
+    after == before
+  }
+}
+
+spec fn is_undone(before: Game, after: Game, count: Count) -> Bool {
+  if count > before.past.size { return after == before }
+  after.number == before.number
+    and after.past + [after.morning] == before.past[..before.past.size - count + 1]
 }
 
 fn Game.act(edit self, action: Action) -> Text {

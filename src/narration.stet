@@ -11,6 +11,8 @@ pub data Refused { reason: Text }
 
 // Tries the action, and returns the next morning with an account of what happened.
 pub fn tell(before: Morning, action: Action) -> Told {
+  claim if before.after(action) returns next { succeeds and result.morning == next } else { fails }
+
   after = before.after(action) catch refusal {
     reason = match refusal {
       Obstacle(obstacle) => explain_obstacle(action.climber, obstacle)

@@ -4,9 +4,8 @@ import random
 import ./breakfasts
 import ./commands
 import ./layout { Climber, Thing }
-import ./morning { Action, Morning, Spill }
-import ./chores { Chore }
-import ./platform { Direction }
+import ./morning { Morning, Spill }
+import ./samples { every_action, scattered_mornings }
 import ./slides
 
 // A piece that's held has its holder's position.
@@ -173,25 +172,6 @@ fn model_of(morning: Morning) -> Model {
   Model { pieces, tasks }
 }
 
-fn every_action() -> List<Action> {
-  var actions = List<Action>()
-  for climber in Climber.all {
-    actions.push(Action { climber, deed: :move(:pass) })
-    for way in Direction.all {
-      actions.push(Action { climber, deed: :move(:shuffle(way)) })
-      actions.push(Action { climber, deed: :move(:put_down(way)) })
-    }
-
-    for thing in Thing.all {
-      actions.push(Action { climber, deed: :move(:pick_up(thing)) })
-    }
-
-    for chore in Chore.all { actions.push(Action { climber, deed: :chore(chore) }) }
-  }
-
-  actions
-}
-
 // Tries every action in both, and returns the mornings that the accepted ones lead to.
 fn compare(morning: Morning) -> List<Morning> {
   model = model_of(morning)
@@ -236,4 +216,8 @@ test "every action agrees with the model, on random walks from each step of each
   }
 
   expect compare(on_route).is_empty()
+}
+
+test "every action agrees with the model, wherever things are" {
+  for morning in scattered_mornings() { _ = compare(morning) }
 }

@@ -1,0 +1,89 @@
+// Mornings and actions for the other tests to try. Stet can't generate a Morning by itself.
+import random
+import ./breakfasts
+import ./chores { Chore, Task }
+import ./layout { Climber, Item, Layout, Person, Place, Portion, Thing }
+import ./morning { Action, Morning }
+import ./platform { Direction, Square, half_depth, half_width }
+import ./slides
+
+pub fn every_action() -> List<Action> {
+  var actions = List<Action>()
+  for climber in Climber.all {
+    actions.push(Action { climber, deed: :move(:pass) })
+    for way in Direction.all {
+      actions.push(Action { climber, deed: :move(:shuffle(way)) })
+      actions.push(Action { climber, deed: :move(:put_down(way)) })
+    }
+
+    for thing in Thing.all {
+      actions.push(Action { climber, deed: :move(:pick_up(thing)) })
+    }
+
+    for chore in Chore.all { actions.push(Action { climber, deed: :chore(chore) }) }
+  }
+
+  actions
+}
+
+// Returns mornings with everything anywhere, as a new breakfast might have it. Unlike the five that
+// there are, these bring every thing to each of its limits, in every direction.
+pub fn scattered_mornings() -> List<Morning> {
+  var mornings = List<Morning>(), rng = random.new(1)
+  while mornings.size < 2000 {
+    task = Task {
+      chore: Chore.all[rng.below(Chore.all.size)],
+      climber: [none, some(Climber.ana), some(Climber.ben)][rng.below(3)],
+    }
+
+    var layout = scatter(edit rng)
+    layout.items[Int(task.chore.holding)].contents += 2  // The task needs this much.
+    if layout.is_tidy() and layout.spills().is_empty() {
+      mornings.push(Morning.new(layout, [task]))
+    }
+  }
+
+  mornings
+}
+
+fn scatter(edit rng: random.Rng) -> Layout {
+  var layout = breakfasts.all[0].start.layout
+  for edit person in layout.people {
+    person = Person { square: any_square(edit rng), eaten: Portion(rng.below(2)) }
+  }
+
+  for index, thing in Thing.all {
+    holder = Climber.all.get(rng.below(12))
+    place: Place = if holder is some(climber) {
+      :held(climber)
+    } else {
+      :floor(any_square(edit rng))
+    }
+
+    is_wet = thing.spills_past is not none and rng.below(3) == 0
+    layout.items[index] = Item {
+      place,
+      contents: if is_wet { Portion(1 + rng.below(2)) } else { 0 },
+    }
+  }
+
+  layout
+}
+
+fn any_square(edit rng: random.Rng) -> Square {
+  Square {
+    right: rng.below(2 * half_width + 1) - half_width,
+    out: rng.below(2 * half_depth + 1) - half_depth,
+  }
+}
+
+test "the scattered mornings have every thing about to slide every way" {
+  var seen = Set<(Thing, Direction)>()
+  for morning in scattered_mornings() {
+    for thing in Thing.all {
+      if slides.threat(morning.layout, thing) is some(slide) { seen.add((thing, slide.direction)) }
+    }
+  }
+
+  expect seen.size == Thing.all.size * Direction.all.size
+}

@@ -1,6 +1,8 @@
 import ./chores { Task }
 import ./commands
 import ./picture
+import ./reader { read_tilt }
+import ./samples { every_action, scattered_mornings }
 
 // Plays the comma-separated actions, and returns what's said of the last, or of the first refusal.
 fn said(drawing: Str, chore: Chore, script: Str) -> Text {
@@ -67,4 +69,84 @@ test "a floor that's too steep for a task is described" {
 
   expect said(drawing, :boil, "ana boil")
     == "that needs the floor within 2° both ways, and it's 3° right and 2° out"
+}
+
+test "a task isn't done on a stove that's held" {
+  drawing = """
+    .   .   water        .         .
+    mug bag ana+kettle:2 ben+stove .
+    .   .   oats         .         .
+    """
+
+  expect said(drawing, :boil, "ana boil") == "the stove has to be on the floor"
+}
+
+// Returns each thing that went from one square of the floor to another, and which way.
+fn slides_between(before: Layout, after: Layout) -> List<(Thing, Text)> {
+  Thing.all.filter_map(thing => {
+    :floor(from) = before.item(thing).place else return none
+    :floor(to) = after.item(thing).place else return none
+    if to == from { return none }
+    way = if to.right < from.right {
+      "left"
+    } else if to.right > from.right {
+      "right"
+    } else if to.out < from.out {
+      "in"
+    } else {
+      "out"
+    }
+
+    (thing, way)
+  })
+}
+
+// Reads a list such as "the oats and the mug".
+fn read_things(text: Str) -> List<Thing> {
+  text.split_text(" and ")
+    .map(part => Thing.from_name(part.trim_prefix("the ")) else panic("not a thing"))
+}
+
+fn check_spill_is_told(before: Layout, spill: Spill, reason: Str) {
+  (things, rest) = reason.trim_prefix("that would spill ").cut_text(".\nThe tilt would be ")
+  expect read_things(things) == spill.things
+  (degrees, cause) = (rest else "").cut_text(", once ")
+  tilt = spill.layout.tilt()
+  expect read_tilt(degrees) == (tilt.right, tilt.out)
+  sliders = cause.map(text => read_things(text.trim_suffix(" had slid"))) else []
+  expect sliders == slides_between(before, spill.layout).map(((thing, _)) => thing)
+}
+
+test "a refusal names just what would spill, at what tilt and after which slides" {
+  var combinations = Set<List<Thing>>()
+  for morning in scattered_mornings() {
+    for action in every_action() {
+      _ = morning.after(action) catch refusal {
+        reason = tell(morning, action).text catch refused { refused.reason }
+        match refusal {
+          Spill(spill) => {
+            check_spill_is_told(morning.layout, spill, reason)
+            combinations.add(spill.things)
+          }
+          else => expect not reason.contains("spill")
+        }
+
+        continue
+      }
+    }
+  }
+
+  // That's every combination of the four things that can spill.
+  expect combinations.size == 15
+}
+
+test "every slide is told, with its direction, and no other is" {
+  for morning in scattered_mornings() {
+    for action in every_action() {
+      told = tell(morning, action) catch _ { continue }
+      slid = slides_between(morning.layout, told.morning.layout)
+      expect told.text.lines()[1..].map(line => "{line}")
+        == slid.map(((thing, way)) => "The {thing.name} slid {way}!")
+    }
+  }
 }

@@ -35,4 +35,5 @@
   says how many moves to undo to rejoin it.
 - Once a breakfast is finished, actions are refused. Any breakfast can be chosen at any time, and
   nothing is saved.
+- No line is wider than 80 columns. A longer sentence or list of warnings goes on to the next line.
 - Capitals don't matter, `up` and `down` mean `in` and `out`, and an empty line is `look`.

@@ -45,6 +45,10 @@ pub fn Game.respond(edit self, line: Str) -> Text? {
     self == old self
   }
 
+  screen.fit(try @reply_to(line))
+}
+
+fn Game.reply_to(edit self, line: Str) -> Text? {
   command = commands.parse(line) catch mistake { return "{mistake.advice}" }
   match command {
     :act(action) => @act(action)

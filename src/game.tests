@@ -1,3 +1,8 @@
+import ./chores { Task }
+import ./picture
+import ./reader { read_screen }
+import ./samples { every_action, scattered_mornings }
+
 // Returns the reply to the last of the comma-separated lines.
 fn Game.play(edit self, script: Str) -> Text {
   var reply = ""
@@ -89,11 +94,51 @@ test "following the hints finishes a breakfast, whatever was done before" (
   expect game.morning.is_finished()
 }
 
-test "everything fits in 80 columns" {
+fn too_wide(text: Str) -> List<Str> { text.lines().filter(line => line.char_count() > 80) }
+
+test "each route fits in 80 columns, as do the welcome and the help" {
   var game = Game.new(each(1..=breakfasts.all.size))
   var text = "{game.welcome()}\n{help()}"
   for action in copy game.breakfast().route { text.add("\n{game.play(commands.spell(action))}") }
-  expect text.lines().filter(line => line.char_count() > 80) == []
+  expect too_wide(text) == []
+}
+
+test "the reply to any action fits in 80 columns, wherever things are" {
+  for morning in scattered_mornings() {
+    for action in every_action() {
+      var game = Game { number: 1, morning }
+      expect too_wide(game.play(commands.spell(action))) == []
+    }
+  }
+}
+
+test "a long refusal is wrapped, and loses no word" {
+  var game = Game.new(4)
+  expect game.play("ana out, ana out") == """
+    Refused: that would spill the water.
+    The tilt would be 1° left and 20° out, once the stove and the kettle and the mug
+    had slid.
+    """
+}
+
+test "the ending fits in 80 columns after ten thousand moves" {
+  var game = Game.new(1)
+  game.past = List.filled(10_000, game.morning)
+  ending = game.follow_route()
+  expect ending.contains("over in 10,019 moves") and too_wide(ending) == []
+}
+
+test "the warnings fit in 80 columns when everything would slide" {
+  layout = picture.parse("""
+    stove . kettle  . ana
+    bag   . water:2 . .
+    mug   . oats    . ben
+    """)
+
+  var game = Game { number: 1, morning: Morning.new(layout, [Task { chore: :fill }]) }
+  view = game.play("look")
+  expect too_wide(view) == []
+  expect read_screen(view)?.would_slide == Thing.all.map(thing => "{thing.name} right")
 }
 
 test "any line gets a reply, unless it's quit" (lines: List<Text>) {

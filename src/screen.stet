@@ -1,10 +1,12 @@
 // Draws a morning: the platform, its tilt, what's at risk and the next task.
+import unicode/wrapping
 import ./chores { Chore, Task }
 import ./layout { Climber, Layout, Thing }
 import ./morning { Morning }
 import ./platform { Direction, Square, Tilt, half_depth, half_width }
 import ./slides
 
+const max_columns = 80
 const cell_width = 12
 
 // The gauges go as far as the steadiest thing can tilt without spilling.
@@ -18,8 +20,8 @@ pub fn draw(morning: Morning) -> Text {
   var lines = floor_lines(layout)
   lines.push("Tilt:        left {gauge(tilt.right, limit)} right  {lean_along(tilt)}")
   lines.push("               in {gauge(tilt.out, limit)} out    {lean_across(tilt)}")
-  lines.push("Would slide: {listed(slide_warnings(layout))}")
-  lines.push("Can spill:   {listed(spill_warnings(layout))}")
+  lines.push(listed("Would slide:", slide_warnings(layout)))
+  lines.push(listed("Can spill:  ", spill_warnings(layout)))
   if task is some(next) {
     lines.push("Next task:   {task_title(next)} (type: {task_command(next)})")
     lines.push("             {task_needs(next.chore, tilt)}")
@@ -107,8 +109,32 @@ fn spill_warnings(layout: Layout) -> List<Text> {
   Thing.all.filter_map(thing => "{thing.name} past {try layout.spill_limit(thing)}°")
 }
 
-fn listed(items: [Text]) -> Text {
-  if items.is_empty() { "nothing" } else { items.join(", ") }
+// A list that's too long goes on below its first item, and no item is split.
+fn listed(heading: Str, items: [Text]) -> Text {
+  if items.is_empty() { return "{heading} nothing" }
+  var full_lines = "", line = "{heading}"
+  for index, item in items {
+    entry = if index + 1 < items.size { " {item}," } else { " {item}" }
+    if line.char_count() + entry.char_count() > max_columns {
+      full_lines.add("{line}\n")
+      line = " ".repeat(heading.size)
+    }
+
+    line.add(entry)
+  }
+
+  full_lines + line
+}
+
+// Wraps each line that's too wide at its spaces. The others keep their spacing.
+pub fn fit(text: Str) -> Text {
+  text.split('\n')
+    .map(line => if line.char_count() <= max_columns {
+      "{line}"
+    } else {
+      wrapping.at_spaces(line, F64(max_columns), word => F64(word.char_count())).join("\n")
+    })
+    .join("\n")
 }
 
 pub fn task_title(task: Task) -> Text {

@@ -9,6 +9,18 @@ test "capitals, spaces and short forms make no difference" {
   expect parse(" ") == :look
 }
 
+test "each short form means what it stands for" {
+  (short, full) =
+    each(("l", "left"), ("r", "right"), ("i", "in"), ("o", "out"), ("up", "in"), ("down", "out"))
+  expect parse("a {short}") == parse("ana {full}")
+  expect parse("b put {short}") == parse("ben put {full}")
+}
+
+test "undo, help and quit have other names" {
+  expect parse("u") == :undo(1) and parse("u 3") == :undo(3)
+  expect parse("?") == :help and parse("exit") == :quit
+}
+
 test "a mistake gets the advice that fits it" {
   expect parse(each("dance", "look left", "é")) fails :unknown
   expect parse(each("take kettle", "fill", "left")) fails :no_climber

@@ -1,4 +1,4 @@
-import ./chores { Task }
+import ./chores { Task, cooking_limit, eating_limit }
 import ./picture
 import ./reader { read_screen }
 import ./samples { every_action, scattered_mornings }
@@ -39,6 +39,40 @@ test "a longer way is told the par" {
   _ = game.play("ana take water, ana put in")
   expect game.follow_route()
     .contains("over in 21 moves, and nothing was spilled. It can be done in 19.")
+}
+
+test "a way that's a move shorter than the route beats par" {
+  var game = Game.new(1)
+  _ = game.follow_route()
+  _ = game.past.pop()
+  expect game.ending().contains("over in 18 moves, and nothing was spilled. That beats par!")
+}
+
+test "only the last breakfast ends without offering the next" {
+  var game = Game.new(each(1..=5))
+  expect game.follow_route().contains("Type next") == (game.number < 5)
+  expect game.play("hint") == "There's nothing left to do but the washing up."
+}
+
+test "a breakfast begins with its tasks, in order" {
+  expect Game.new(1).introduction().contains("""
+    ?
+      1. Fill the kettle
+      2. Boil the kettle
+      3. Stir up the porridge
+      4. Ana eats
+      5. Ben eats
+    """)
+}
+
+test "the help gives the real limits" {
+  var game = Game.new(1)
+  text = game.play("help")
+  expect text.contains("within {cooking_limit}° both ways, and eating within {eating_limit}°.")
+  expect text.lines().last_items(2) == [
+    "  Slides past: stove 6°, water 9°, kettle 8°, oats 7°, mug 6°, bag 12°",
+    "  Spills past: water 14°, kettle 8°, oats 11°, mug 6°, unless it's dry",
+  ]
 }
 
 test "undo takes back moves, with their slides and tasks" {

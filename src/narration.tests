@@ -28,6 +28,9 @@ test "an action is described" {
   expect said(crowded, :drink, "ana take mug") == "Ana takes the mug."
   expect said(crowded, :drink, "ana take mug, ana put in") == "Ana puts down the mug."
   expect said(crowded, :drink, "ben take bag, ana right, ben pass") == "Ben passes the bag to Ana."
+  expect said(crowded, :drink, "ben take bag, ana right, ben pass, ana pass")
+    == "Ana passes the bag to Ben."
+  expect said(crowded, :drink, "ben in, ben out") == "Ben shuffles out."
 }
 
 test "a refusal names everything that would spill" {
@@ -52,6 +55,8 @@ test "each other refusal says what's wrong" {
   expect said(crowded, :boil, "ana left") == "the mug would be in the way"
   expect said(crowded, :boil, "ana pass") == "Ana isn't holding anything"
   expect said(crowded, :boil, "ana take mug, ana take bag") == "Ana is already holding the mug"
+  expect said(crowded, :boil, "ben take bag, ana right, ana take kettle, ana pass")
+    == "Ben is already holding the bag"
   expect said(crowded, :boil, "ana take mug, ana pass")
     == "Ana can't reach Ben. Arms reach one square, not diagonally"
   expect said(crowded, :boil, "ana boil") == "Ana has to be holding the kettle"
@@ -69,6 +74,8 @@ test "a floor that's too steep for a task is described" {
 
   expect said(drawing, :boil, "ana boil")
     == "that needs the floor within 2° both ways, and it's 3° right and 2° out"
+  expect said(drawing.replace("water:3", "water:6"), :eat, "ben eat")
+    == "that needs the floor within 5° both ways, and it's 6° right and 5° out"
 }
 
 test "a task isn't done on a stove that's held" {

@@ -15,6 +15,10 @@ pub type Number = Int where 1 <= it <= breakfasts.all.size
 pub type Game { number: Number, morning: Morning, past: List<Morning> = [] }
 
 pub fn Game.new(number: Number) -> Game {
+  // This is the start from which the breakfast is proved finishable.
+  claim result.number == number and result.morning == breakfasts.all[number - 1].start
+  claim result.past.is_empty()
+
   Game { number, morning: breakfasts.all[number - 1].start }
 }
 

@@ -63,6 +63,7 @@ pub fn settle(before: Layout, acted: Layout) -> Layout {
       if Int(done) < turn { slid_in_turn(before, acted, settled, done) }
     }
 
+    // Each slide moves weight down the steeper tilt, which makes that tilt steeper still.
     invariant steepness(settled) >= steepness(acted)
 
     if threat(before, thing) is some(slide) and threat(settled, thing) == slide {

@@ -48,21 +48,44 @@ stop it. Now `ben out` would be too much for the kettle:
 
 ## What's proved
 - The tilt is the exact sum of weight times position, counting what's held and what's been eaten.
-- No accepted action leaves a thing tilted past the point where it spills. A refusal for a spill
-  lists exactly the things that would spill in the arrangement that it reports.
+- An action is accepted just if it's in turn, nothing is in its way or out of reach, the floor is
+  level enough for it, and it would spill nothing. It then has exactly its own effect, followed by
+  any slides.
+- No accepted action leaves a thing tilted past the point where it spills, either before the slides
+  or after them. An action is refused as a spill just if it could otherwise be done and its own
+  outcome spills something. The refusal lists exactly the things that would spill there.
 - No square has two occupants, and nobody holds two things. Only the climber who acts moves, by a
   square at most. No weight appears or vanishes.
-- A thing only changes place if that climber handles it within arm's reach, or if it slides to the
-  square that was predicted before the action.
+- A thing is predicted to slide just if it's on the floor, the tilt is past its limit and the square
+  downhill is free. It slides just if that was predicted before the action, and still is when its
+  turn comes. Otherwise it only changes place if the climber who acts handles it within arm's reach.
 - A task only counts if it's the next one, is done by the right climber with the right things at
   hand, and the floor is within 2° for cooking or 5° for eating and drinking.
+- A refused action, a mistyped line, `look`, `hint`, `list` and `help` change nothing. An accepted
+  action is one more move, `undo` goes back exactly as many as it's asked to, and `restart` goes
+  back to the start.
 - Every breakfast can be finished from its start. Each has a route, which is played through the
   real rules as the program is built.
 
-## What's only tested
-- That every fair action is accepted and has the right effect, and which things slide and where to.
-  These are compared with a separate, plain model of the rules.
-- Reading commands, the screen, the wording of refusals, undo and hints.
+The proofs begin once a line has been read as a command, and stop before anything is put into words
+or drawn. They take the weights, each thing's limits and what each task is done with from the game's
+own tables. They're about calls that return, so they don't rule out a crash.
 
-That a starting arrangement has no overlaps or spills is checked as the program is built. Par is
-the length of the known route, which may not be the shortest.
+## What's only tested
+- The numbers in those tables. Every action is compared with a separate, plain model that has its
+  own, on walks from each route and on 2,000 scattered layouts.
+- The screen. On those layouts it's read back from its text: the weights add up to the tilt, and
+  the slide warnings, arrows, spill limits, gauges and next task are right.
+- The words. A refusal for a spill is read back for every combination of things that can spill, and
+  so is each report of a slide. The other refusals and the help are tested by example.
+- That in random sittings nothing changes unseen, and nothing slides unless the last screen warned
+  of it.
+- That no line is wider than 80 columns.
+- Reading commands, choosing a breakfast, and hints.
+
+## What's checked as it's built or run
+- That a starting arrangement has no overlaps or spills is checked as the program is built.
+- That there's enough to pour or swallow is checked at each task. Every way through a breakfast does
+  the same tasks in the same order as its route, so a shortage would stop the build.
+
+Par is the length of the known route, which may not be the shortest.

@@ -29,3 +29,11 @@ test "a breakfast that doesn't exist is refused" with scenarios {
     expect outcome.exit_code == 2 and outcome.stdout == ""
   })
 }
+
+test "the usage fits in 80 columns" with scenarios {
+  with_game(() => {
+    usage = run_command("--help").stdout
+    expect usage.contains("A balance puzzle")
+    expect usage.lines().filter(line => line.char_count() > 80) == []
+  })
+}

@@ -37,3 +37,15 @@ test "the usage fits in 80 columns" with scenarios {
     expect usage.lines().filter(line => line.char_count() > 80) == []
   })
 }
+
+test "all that the program prints fits in 80 columns, however it's started and whatever is typed" (
+  lines: List<Text>,
+) with scenarios {
+  with_game(() => {
+    for arguments in ["", "1", "2", "3", "4", "5", "6", "toast", "1 2", "--toast", "-h", "--help"] {
+      outcome = run_command(arguments, input: "help\nlist\nhint\n{lines.join("\n")}")
+      printed = outcome.stdout + outcome.stderr
+      expect printed != "" and printed.lines().filter(line => line.char_count() > 80) == []
+    }
+  })
+}

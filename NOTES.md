@@ -36,4 +36,5 @@
 - Once a breakfast is finished, actions are refused. Any breakfast can be chosen at any time, and
   nothing is saved.
 - No line is wider than 80 columns. A longer sentence or list of warnings goes on to the next line.
+  The one exception is the complaint about an unknown option, which quotes it whole.
 - Capitals don't matter, `up` and `down` mean `in` and `out`, and an empty line is `look`.

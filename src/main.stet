@@ -3,7 +3,7 @@ import cli
 import io
 import ./game { Game }
 
-// A balance puzzle about making breakfast on a hanging tent platform. Type help once it starts.
+// A balance puzzle about breakfast on a hanging platform. Type help in the game.
 data Options {
   breakfast: game.Number = 1,  // the number of the breakfast to start with, from 1 to 5
 }

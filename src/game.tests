@@ -75,6 +75,16 @@ test "the help gives the real limits" {
   ]
 }
 
+test "the help doesn't promise that any easing of the slope stops a slide" {
+  var game = Game.new(1)
+  expect game.play("ana take kettle, ana left, ana left").contains("12° left")
+
+  // This eases the floor to 8°. That's too steep for the stove, whose slide then starts the water.
+  expect game.play("ben take bag").contains("The stove slid left!\nThe water slid left!")
+  text = game.play("help").words().list().join(" ")
+  expect text.contains("the floor is within its limit") and text.contains("one at a time")
+}
+
 test "undo takes back moves, with their slides and tasks" {
   var game = Game.new(each(1..=breakfasts.all.size))
   var earlier = List<Game>()

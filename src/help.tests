@@ -1,0 +1,68 @@
+// Follows the help's own words about slides, and holds the game to what they lead a player to
+// expect.
+import ./game { Game }
+import ./layout { Layout, Thing }
+import ./moves
+import ./samples { every_action, scattered_mornings }
+import ./slides { Slide }
+
+// What the help says stops a slide, and each thing's limit, in the order that it lists them.
+data Promise { reasons: List<Text>, limits: List<(Thing, Int)> }
+
+fn read_help() -> Promise {
+  var sitting = Game.new(1)
+  text = (sitting.respond("help") else "").words().list().join(" ")
+  reasons = between(text, "after your next action, unless ", ".").trim_prefix("by then ")
+  Promise {
+    reasons: reasons.split_text(", ").map(reason => "{reason.trim_prefix("or ")}"),
+    limits: between(text, "Slides past: ", "° Spills past:").split_text("°, ").map(entry => {
+      (name, degrees) = entry.cut(' ')
+      thing = Thing.from_name(name) else panic("not a thing")
+      (thing, (degrees else "").to_int() else panic("not a limit"))
+    }),
+  }
+}
+
+fn between(text: Str, start: Str, end: Str) -> Str {
+  (text.cut_text(start).1 else panic("the help has changed")).cut_text(end).0
+}
+
+fn applies(
+  reason: Str,
+  before: Layout,
+  now: Layout,
+  thing: Thing,
+  limit: Int,
+  slide: Slide,
+) -> Bool {
+  match reason {
+    "it's held" | "that picks it up" => now.item(thing).place is :held(_)
+    "it's blocked" | "blocks it" => now.occupant(slide.to) is not none
+    "the slope has turned" => now.tilt().downhill() != slide.direction
+    "the floor is within its limit" => now.tilt().steepness() <= limit
+    "eases or turns the slope" =>
+      now.tilt().steepness() < before.tilt().steepness() or now.tilt().downhill() != slide.direction
+    else => panic("the help gives a reason that doesn't stop a slide")
+  }
+}
+
+test "a thing with arrows slides just when the help says that it will" {
+  promise = read_help()
+  for morning in scattered_mornings() {
+    for action in every_action() {
+      :move(move) = action.deed else continue
+      next = morning.after(action) catch _ { continue }
+      var expected = moves.make(morning.layout, action.climber, move)
+      for (thing, limit) in promise.limits {
+        slide = slides.threat(morning.layout, thing) else continue
+        if not promise.reasons.any(
+          reason => applies(reason, morning.layout, expected, thing, limit, slide)
+        ) {
+          expected.items[Int(thing)].place = :floor(slide.to)
+        }
+      }
+
+      expect next.layout == expected
+    }
+  }
+}

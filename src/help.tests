@@ -27,21 +27,12 @@ fn between(text: Str, start: Str, end: Str) -> Str {
   (text.cut_text(start).1 else panic("the help has changed")).cut_text(end).0
 }
 
-fn applies(
-  reason: Str,
-  before: Layout,
-  now: Layout,
-  thing: Thing,
-  limit: Int,
-  slide: Slide,
-) -> Bool {
+fn applies(reason: Str, now: Layout, thing: Thing, limit: Int, slide: Slide) -> Bool {
   match reason {
-    "it's held" | "that picks it up" => now.item(thing).place is :held(_)
-    "it's blocked" | "blocks it" => now.occupant(slide.to) is not none
+    "it's held" => now.item(thing).place is :held(_)
+    "it's blocked" => now.occupant(slide.to) is not none
     "the slope has turned" => now.tilt().downhill() != slide.direction
     "the floor is within its limit" => now.tilt().steepness() <= limit
-    "eases or turns the slope" =>
-      now.tilt().steepness() < before.tilt().steepness() or now.tilt().downhill() != slide.direction
     else => panic("the help gives a reason that doesn't stop a slide")
   }
 }
@@ -55,9 +46,7 @@ test "a thing with arrows slides just when the help says that it will" {
       var expected = moves.make(morning.layout, action.climber, move)
       for (thing, limit) in promise.limits {
         slide = slides.threat(morning.layout, thing) else continue
-        if not promise.reasons.any(
-          reason => applies(reason, morning.layout, expected, thing, limit, slide)
-        ) {
+        if not promise.reasons.any(reason => applies(reason, expected, thing, limit, slide)) {
           expected.items[Int(thing)].place = :floor(slide.to)
         }
       }

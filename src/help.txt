@@ -22,4 +22,6 @@ How the platform works:
   Cooking needs the floor within 2° both ways, and eating within 5°.
   A thing marked ~ can spill, and an action that would spill it is refused.
   A thing marked with arrows would slide. It goes a square downhill after your
-  next action, unless that picks it up, blocks it, or eases or turns the slope.
+  next action, unless by then it's held, it's blocked, the slope has turned, or
+  the floor is within its limit. Things slide one at a time, in the order below,
+  and each slide makes the floor steeper for the next.

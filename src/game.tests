@@ -124,6 +124,14 @@ test "a hint gives the next move, or the way back to the route" {
   expect game.play("ben in, ben take oats, hint").ends_with("Try: undo 2, and then ana fill")
 }
 
+test "a player with no action left is told so, and isn't told that their way may work" {
+  var game = Game.new(1)
+  reply = game.play("ben right, ana take stove, ben in")
+  expect every_action().all(action => game.morning.after(action) fails)
+  expect game.play("hint") == "There's no way on from here.\nTry: undo 3, and then ana take water"
+  expect reply.ends_with("\n\nYou're stuck: every action would be refused. Type undo or restart.")
+}
+
 test "following the hints finishes a breakfast, whatever was done before" (
   number: Number,
   wandering: List<Action>,

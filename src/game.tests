@@ -30,7 +30,8 @@ test "a refusal, a mistake or help changes nothing" {
 
 test "each breakfast can be played to its end" {
   var game = Game.new(each(1..=breakfasts.all.size))
-  expect game.follow_route().contains("nothing was spilled. That's par.")
+  ending = game.follow_route()
+  expect ending.contains("nothing was spilled. That's par.") and not ending.contains("stuck")
   expect game.play("ana left") == "Refused: breakfast is over."
 }
 
@@ -130,6 +131,19 @@ test "a player with no action left is told so, and isn't told that their way may
   expect every_action().all(action => game.morning.after(action) fails)
   expect game.play("hint") == "There's no way on from here.\nTry: undo 3, and then ana take water"
   expect reply.ends_with("\n\nYou're stuck: every action would be refused. Type undo or restart.")
+}
+
+test "the screen and the hint speak of a dead end just when every action is refused" {
+  var dead_ends = 0
+  for morning in scattered_mornings() {
+    var game = Game { number: 1, morning, past: [Game.new(1).morning] }
+    is_dead_end = every_action().all(action => morning.after(action) fails)
+    if is_dead_end { dead_ends += 1 }
+    expect game.play("look").contains("You're stuck") == is_dead_end
+    expect game.play("hint").contains("may work") == not is_dead_end
+  }
+
+  expect dead_ends > 0
 }
 
 test "following the hints finishes a breakfast, whatever was done before" (

@@ -31,8 +31,9 @@
 - Things slide one at a time, in the order stove, water, kettle, oats, mug, bag, and each slide
   counts toward the tilt for the next.
 - A refused action isn't a move, and nothing slides after it.
-- A player can get stuck, and `undo` or `restart` is the way out. `hint` only knows one route, and
-  says how many moves to undo to rejoin it.
+- A player can get stuck, and `undo` or `restart` is the way out. When every action would be
+  refused, the screen and `hint` say so. `hint` only knows one route, and says how many moves to undo
+  to rejoin it.
 - Once a breakfast is finished, actions are refused. Any breakfast can be chosen at any time, and
   nothing is saved.
 - No line is wider than 80 columns. A longer sentence or list of warnings goes on to the next line.

@@ -64,6 +64,7 @@ stop it. Now `ben out` would be too much for the kettle:
 - A refused action, a mistyped line, `look`, `hint`, `list` and `help` change nothing. An accepted
   action is one more move, `undo` goes back exactly as many as it's asked to, and `restart` goes
   back to the start.
+- You count as stuck just if there's a task left and every action would be refused.
 - Every breakfast can be finished from its start. Each has a route, which is played through the
   real rules as the program is built.
 
@@ -77,10 +78,12 @@ own tables. They're about calls that return, so they don't rule out a crash.
 - The screen. On those layouts it's read back from its text: the weights add up to the tilt, and
   the slide warnings, arrows, spill limits, gauges and next task are right.
 - The words. A refusal for a spill is read back for every combination of things that can spill, and
-  so is each report of a slide. The other refusals and the help are tested by example.
+  so is each report of a slide. The help's rule for slides is read back and held against the game.
+  The other refusals and the rest of the help are tested by example.
 - That in random sittings nothing changes unseen, and nothing slides unless the last screen warned
   of it.
-- That no line is wider than 80 columns.
+- That the screen and `hint` say when you're stuck.
+- That no line is wider than 80 columns, including those of `--help`.
 - Reading commands, choosing a breakfast, and hints.
 
 ## What's checked as it's built or run

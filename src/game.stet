@@ -105,10 +105,15 @@ fn Game.hint(self) -> Text {
   if @morning.is_finished() { return "There's nothing left to do but the washing up." }
   breakfast = @breakfast()
   if breakfast.next_on_route(@morning) is some(action) { return "Try: {commands.spell(action)}" }
+  outlook = if @morning.is_stuck() {
+    "There's no way on from here."
+  } else {
+    "Your way may work, but it's off the route that I know."
+  }
+
   for index, earlier in reverse @past {
     if breakfast.next_on_route(earlier) is some(action) {
-      return "Your way may work, but it's off the route that I know.\n"
-        + "Try: undo {@past.size - index}, and then {commands.spell(action)}"
+      return "{outlook}\nTry: undo {@past.size - index}, and then {commands.spell(action)}"
     }
   }
 
@@ -136,7 +141,13 @@ fn Game.view(self) -> Text {
   tasks_done = task_count - @morning.tasks_left.size
   progress = "{tasks_done} of {task_count} tasks done, in {moves(@past.size)}"
   drawing = "{breakfast.title}: {progress} (par {breakfast.route.size})\n{screen.draw(@morning)}"
-  if @morning.is_finished() { "{drawing}\n\n{@ending()}" } else { drawing }
+  if @morning.is_finished() {
+    "{drawing}\n\n{@ending()}"
+  } else if @morning.is_stuck() {
+    "{drawing}\n\nYou're stuck: every action would be refused. Type undo or restart."
+  } else {
+    drawing
+  }
 }
 
 fn Game.ending(self) -> Text {

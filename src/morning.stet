@@ -2,6 +2,7 @@
 import ./chores { Chore, Hindrance, Task, can_perform, is_at_hand, total_portions }
 import ./layout { Climber, Layout, Thing, is_level, would_spill }
 import ./moves { Move, Obstacle, can_make, goes_a_square_at_most, is_handled }
+import ./platform { Direction }
 import ./slides { slid_as_warned }
 
 pub type Morning { pub readonly layout: Layout, pub readonly tasks_left: List<Task> }
@@ -78,6 +79,26 @@ pub fn Morning.after(self, action: Action) -> Morning {
   layout = slides.settle(@layout, acted)
   check_for_spills(layout)
   Morning { layout, tasks_left }
+}
+
+// It only looks one action ahead, so a morning that isn't stuck may still be past saving.
+pub fn Morning.is_stuck(self) -> Bool {
+  claim result == (not @tasks_left.is_empty() and every action: Action { @after(action) fails })
+
+  not @is_finished() and not Climber.all.any(climber => @can_act(climber))
+}
+
+fn Morning.can_act(self, climber: Climber) -> Bool {
+  @allows(climber, :move(:pass))
+    or Direction.all.any(way => @allows(climber, :move(:shuffle(way))))
+    or Direction.all.any(way => @allows(climber, :move(:put_down(way))))
+    or Thing.all.any(thing => @allows(climber, :move(:pick_up(thing))))
+    or Chore.all.any(chore => @allows(climber, :chore(chore)))
+}
+
+fn Morning.allows(self, climber: Climber, deed: Deed) -> Bool {
+  _ = @after(Action { climber, deed }) catch _ { return false }
+  true
 }
 
 fn check_for_spills(layout: Layout) {

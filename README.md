@@ -63,7 +63,8 @@ stop it. Now `ben out` would be too much for the kettle:
   hand, and the floor is within 2° for cooking or 5° for eating and drinking.
 - A refused action, a mistyped line, `look`, `hint`, `list` and `help` change nothing. An accepted
   action is one more move, `undo` goes back exactly as many as it's asked to, and `restart` goes
-  back to the start.
+  back to the start. `play` and `next` begin just the breakfast that's asked for, or change nothing
+  if there's no such one. No line but `quit` ends the game.
 - You count as stuck just if there's a task left and every action would be refused.
 - Every breakfast can be finished from its start. Each has a route, which is played through the
   real rules as the program is built.
@@ -84,7 +85,7 @@ own tables. They're about calls that return, so they don't rule out a crash.
   of it.
 - That the screen and `hint` say when you're stuck.
 - That no line is wider than 80 columns, including those of `--help`.
-- Reading commands, choosing a breakfast, and hints.
+- Reading commands and the command line, and hints.
 
 ## What's checked as it's built or run
 - That a starting arrangement has no overlaps or spills is checked as the program is built.

@@ -42,12 +42,15 @@ pub fn Game.respond(edit self, line: Str) -> Text? {
       :act(action) => is_played(old self, self, action)
       :undo(count) => is_undone(old self, self, count)
       :restart => self == Game.new(old @number)
-      :play(_) | :next => self == old self or self == Game.new(@number)
+      :play(number) => is_chosen(old self, self, number)
+      :next => is_chosen(old self, self, old @number + 1)
       :look | :hint | :list | :help | :quit => self == old self
     }
   } else {
     self == old self
   }
+
+  claim (result is none) == (commands.parse(line) returns :quit)
 
   screen.fit(try @reply_to(line))
 }
@@ -83,6 +86,10 @@ spec fn is_undone(before: Game, after: Game, count: Count) -> Bool {
   if count > before.past.size { return after == before }
   after.number == before.number
     and after.past + [after.morning] == before.past[..before.past.size - count + 1]
+}
+
+spec fn is_chosen(before: Game, after: Game, number: Int) -> Bool {
+  if 1 <= number <= breakfasts.all.size { after == Game.new(number) } else { after == before }
 }
 
 fn Game.act(edit self, action: Action) -> Text {

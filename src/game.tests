@@ -118,6 +118,13 @@ test "restart, play and next each begin a breakfast afresh" {
   expect game == Game.new(5)
 }
 
+test "play begins the breakfast that it names, from any other" {
+  var game = Game.new(each(1..=5))
+  number = each(1..=5)
+  expect game.play("play {number}").starts_with("Breakfast {number} of 5")
+  expect game == Game.new(number)
+}
+
 test "a hint gives the next move, or the way back to the route" {
   var game = Game.new(1)
   expect game.play("hint") == "Try: ana take water"

@@ -6,6 +6,9 @@
   allowed, unless the weight that it shifts would spill something.
 - **How many breakfasts are there?** "Every breakfast" is taken to mean a few, each with its own
   starting arrangement and list of tasks.
+- **Should par be the fewest moves possible?** It's the length of the route that `hint` knows. That's
+  the fewest for the first three breakfasts, but the fourth can be done in 24 (par 26) and the fifth
+  in 33 (par 34). With those routes, which are in game.tests, nobody could beat par.
 
 ## Rules that must always hold
 1. The tilt is exactly what the weights and their positions make it, counting what we're holding.

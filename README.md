@@ -92,4 +92,4 @@ own tables. They're about calls that return, so they don't rule out a crash.
 - That there's enough to pour or swallow is checked at each task. Every way through a breakfast does
   the same tasks in the same order as its route, so a shortage would stop the build.
 
-Par is the length of the known route, which may not be the shortest.
+Par is the length of the known route. It can be beaten in the last two breakfasts.

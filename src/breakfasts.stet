@@ -4,7 +4,7 @@ import ./commands
 import ./morning { Action, Morning }
 import ./picture
 
-// The route is the shortest that a search found, and a shorter one may exist.
+// The route sets par and is what hints follow. It needn't be the shortest.
 pub data Breakfast { title: Text, story: Text, start: Morning, route: List<Action> }
 
 const porridge_for_two = [

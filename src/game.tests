@@ -49,6 +49,26 @@ test "a way that's a move shorter than the route beats par" {
   expect game.ending().contains("over in 18 moves, and nothing was spilled. That beats par!")
 }
 
+test "par can really be beaten in the last two breakfasts" {
+  var game = Game.new(4)
+  expect game.play("""
+    ana take mug, ana right, ben in, ana pass, ben left, ana take oats, ben left, ben put in,
+    ana right, ben left, ben take water, ben right, ana out, ben fill, ben put left,
+    ben take kettle, ben right, ana left, ben boil, ben stir, ben put out, ana eat, ana pass,
+    ben eat
+    """)
+    .contains("over in 24 moves, and nothing was spilled. That beats par!")
+
+  expect game.play("""
+    next, ana left, ana left, ben out, ana take water, ben right, ana in, ben take bag, ben right,
+    ana in, ben put right, ben left, ana put left, ana out, ana left, ben take kettle,
+    ana take water, ana right, ana fill, ana put in, ana out, ben boil, ben brew, ana take mug,
+    ana in, ana drink, ana put out, ana take water, ana fill, ben boil, ben stir, ben put out,
+    ben take oats, ben eat
+    """)
+    .contains("over in 33 moves, and nothing was spilled. That beats par!")
+}
+
 test "only the last breakfast ends without offering the next" {
   var game = Game.new(each(1..=5))
   expect game.follow_route().contains("Type next") == (game.number < 5)

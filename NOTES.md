@@ -4,6 +4,12 @@
 - **What does "would slide" mean?** It's taken as a warning. The thing is shown as about to slide,
   and it slides after the next action unless that action stops it. A slide isn't a spill, so it's
   allowed, unless the weight that it shifts would spill something.
+- **Does "each action shifts the balance in two directions" mean both at once?** It's taken to mean
+  that the tilt has two directions. Weight goes a square at a time, so an action changes just one of
+  them, apart from any slide that follows. Boiling, eating and drinking change neither.
+- **Should the player be told as soon as a breakfast can't be finished?** They're only told once
+  every action would be refused, and until then `hint` says that their way may work. Knowing sooner
+  takes a search of up to hundreds of millions of positions.
 - **How many breakfasts are there?** "Every breakfast" is taken to mean a few, each with its own
   starting arrangement and list of tasks.
 - **Should par be the fewest moves possible?** It's the length of the route that `hint` knows. That's

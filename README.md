@@ -2,8 +2,9 @@
 
 A balance puzzle for the terminal. Ana and Ben wake on a platform that hangs from a cliff, with the
 stove, water and oats in its corners. Shuffle them about and pass things between them to make
-breakfast. Every action shifts the tilt, both along the wall and out from it. Cooking needs the
-floor within 2°, eating within 5°, and nothing may spill. There are five breakfasts.
+breakfast. The floor tilts both along the wall and out from it, and any weight that moves shifts
+it. Cooking needs the floor within 2°, eating within 5°, and nothing may spill. There are five
+breakfasts.
 
     stet build
     tmp/main        # or tmp/main 3, to start with the third breakfast
@@ -44,7 +45,7 @@ stop it. Now `ben out` would be too much for the kettle:
 | `ana fill`, `boil`, `stir`, `brew`, `eat` or `drink` | do the next task |
 | `undo`, `undo 3`, `restart`, `hint` | get out of trouble |
 | `list`, `play 2`, `next` | choose a breakfast |
-| `look`, `help`, `quit` | see the platform, see the rules in full, or stop |
+| `look`, `help`, `quit` | see the platform, see the rules, or stop |
 
 ## What's proved
 - The tilt is the exact sum of weight times position, counting what's held and what's been eaten.
@@ -64,7 +65,7 @@ stop it. Now `ben out` would be too much for the kettle:
 - A refused action, a mistyped line, `look`, `hint`, `list` and `help` change nothing. An accepted
   action is one more move, `undo` goes back exactly as many as it's asked to, and `restart` goes
   back to the start. `play` and `next` begin just the breakfast that's asked for, or change nothing
-  if there's no such one. No line but `quit` ends the game.
+  if there's no such one. Every command but `quit` gets a reply.
 - You count as stuck just if there's a task left and every action would be refused.
 - Every breakfast can be finished from its start. Each has a route, which is played through the
   real rules as the program is built.

@@ -1,20 +1,7 @@
 # Notes
 
 ## Open questions about the spec
-- **What does "would slide" mean?** It's taken as a warning. The thing is shown as about to slide,
-  and it slides after the next action unless that action stops it. A slide isn't a spill, so it's
-  allowed, unless the weight that it shifts would spill something.
-- **Does "each action shifts the balance in two directions" mean both at once?** It's taken to mean
-  that the tilt has two directions. Weight goes a square at a time, so an action changes just one of
-  them, apart from any slide that follows. Boiling, eating and drinking change neither.
-- **Should the player be told as soon as a breakfast can't be finished?** They're only told once
-  every action would be refused, and until then `hint` says that their way may work. Knowing sooner
-  takes a search of up to hundreds of millions of positions.
-- **How many breakfasts are there?** "Every breakfast" is taken to mean a few, each with its own
-  starting arrangement and list of tasks.
-- **Should par be the fewest moves possible?** It's the length of the route that `hint` knows. That's
-  the fewest for the first three breakfasts, but the fourth can be done in 24 (par 26) and the fifth
-  in 33 (par 34). With those routes, which are in game.tests, nobody could beat par.
+None.
 
 ## Rules that must always hold
 1. The tilt is exactly what the weights and their positions make it, counting what we're holding.
@@ -26,8 +13,16 @@
    more level floor than eating.
 5. Nothing slides unless I was warned first.
 6. Every breakfast can be finished from its starting arrangement.
+7. Once `hint` says that it knows a way, following its hints is never refused, and finishes within
+   the count that it gave.
+8. I'm never told that a breakfast can't be finished when it can.
+9. An undo that the game advises always lands where the breakfast can be finished.
 
 ## Other rules that a player would notice
+- There are five breakfasts, each with its own starting arrangement and list of tasks.
+- The tilt has two directions, and an action needn't shift both.
+- "Would slide" is a warning, and the thing really slides after the next action unless that action
+  stops it. A slide is allowed, unless the weight that it shifts would spill something.
 - A limit applies to each direction of tilt separately, and a tilt that equals it is allowed.
 - A task's limit is on the tilt before the task. Filling the kettle counts as cooking, and drinking
   counts as eating.
@@ -40,9 +35,18 @@
 - Things slide one at a time, in the order stove, water, kettle, oats, mug, bag, and each slide
   counts toward the tilt for the next.
 - A refused action isn't a move, and nothing slides after it.
-- A player can get stuck, and `undo` or `restart` is the way out. When every action would be
-  refused, the screen and `hint` say so. `hint` only knows one route, and says how many moves to undo
-  to rejoin it.
+- When `hint` knows a way, it names the first move, or the first few for `hint 3`, and counts the
+  whole way. Making that move makes the count smaller. From a breakfast's start, it's par's route.
+- The way needn't be the shortest. But if four moves or fewer would finish, the count is the fewest,
+  and if four or fewer would reach par's route, it's at most those plus the rest of the route.
+- When a breakfast can't be finished, every screen and `hint` say so, and advise the fewest undos
+  that reach a position where `hint` knows a way. If every action would be refused, the screen says
+  that I'm stuck instead. No action is refused for losing the breakfast.
+- When the game can't tell, the screen adds nothing, and `hint` says so and advises the same undo.
+  That may happen in at most 1 in 10,000 positions of random play.
+- No reply takes over a second, however long the game, and ordinary moves feel instant.
+- The same lines always get the same replies. A hint changes no later reply, and after `undo` the
+  hint is what it was at that move.
 - Once a breakfast is finished, actions are refused. Any breakfast can be chosen at any time, and
   nothing is saved.
 - No line is wider than 80 columns. A longer sentence or list of warnings goes on to the next line.

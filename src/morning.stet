@@ -11,6 +11,15 @@ pub type Morning { pub readonly layout: Layout, pub readonly tasks_left: List<Ta
 
 pub type Deed = move(Move) | chore(Chore)
 pub data Action { climber: Climber, deed: Deed }
+pub data Option { action: Action, next: Morning }
+
+const all_deeds = Direction.all.map(way => Deed.move(:shuffle(way)))
+  + Thing.all.map(thing => Deed.move(:pick_up(thing)))
+  + Direction.all.map(way => Deed.move(:put_down(way)))
+  + [Deed.move(:pass)]
+  + Chore.all.map(chore => Deed.chore(chore))
+
+const all_actions = Climber.all.flat_map(climber => all_deeds.map(deed => Action { climber, deed }))
 
 // The action would have led to this layout, in which these things spill.
 pub data Spill { things: List<Thing>, layout: Layout }
@@ -85,20 +94,12 @@ pub fn Morning.after(self, action: Action) -> Morning {
 pub fn Morning.is_stuck(self) -> Bool {
   claim result == (not @tasks_left.is_empty() and every action: Action { @after(action) fails })
 
-  not @is_finished() and not Climber.all.any(climber => @can_act(climber))
+  not @is_finished() and @options().is_empty()
 }
 
-fn Morning.can_act(self, climber: Climber) -> Bool {
-  @allows(climber, :move(:pass))
-    or Direction.all.any(way => @allows(climber, :move(:shuffle(way))))
-    or Direction.all.any(way => @allows(climber, :move(:put_down(way))))
-    or Thing.all.any(thing => @allows(climber, :move(:pick_up(thing))))
-    or Chore.all.any(chore => @allows(climber, :chore(chore)))
-}
-
-fn Morning.allows(self, climber: Climber, deed: Deed) -> Bool {
-  _ = @after(Action { climber, deed }) catch _ { return false }
-  true
+// Returns each action that would be accepted, with the morning that it leads to.
+pub fn Morning.options(self) -> List<Option> {
+  all_actions.filter_map(action => Option { action, next: @after(action) catch _ { return none } })
 }
 
 fn check_for_spills(layout: Layout) {

@@ -2,6 +2,7 @@
 import random
 import ./breakfasts
 import ./chores { Chore, Task }
+import ./commands
 import ./layout { Climber, Item, Layout, Person, Place, Portion, Thing }
 import ./morning { Action, Morning }
 import ./platform { Direction, Square, half_depth, half_width }
@@ -24,6 +25,36 @@ pub fn every_action() -> List<Action> {
   }
 
   actions
+}
+
+// Reads comma-separated actions.
+pub fn actions_in(script: Str) -> List<Action> {
+  script.split(',').map(line => {
+    :act(action) = commands.parse(line) else panic("not an action")
+    action
+  })
+}
+
+pub fn after_all(start: Morning, actions: [Action]) -> Morning {
+  var morning = copy start
+  for action in actions { morning = morning.after(action) }
+  morning
+}
+
+// Returns every morning that can be reached, including this one, without any of the game's
+// searches.
+pub fn reachable_from(start: Morning) -> Set<Morning> {
+  var reached = Set.of([start]), done = 0
+  while done < reached.size {
+    for action in every_action() {
+      next = reached.key_at(done).after(action) catch _ { continue }
+      reached.add(next)
+    }
+
+    done += 1
+  }
+
+  reached
 }
 
 // Returns mornings with everything anywhere, as a new breakfast might have it. Unlike the five that

@@ -1,0 +1,80 @@
+// Finds out whether a morning can be finished, by playing ahead under the real rules.
+import ./chores { Task }
+import ./layout { Climber, Layout, Thing }
+import ./morning { Action, Morning }
+import ./platform { Square }
+
+// A search gives up once it has seen more positions than this. The limit isn't a time, so that the
+// same lines always get the same replies.
+pub const max_positions = 100_000
+
+// A way is the actions that finish the breakfast, so a finished one has an empty way.
+pub type Outlook = way(List<Action>) | lost | unknown
+
+// A morning that a search has reached, and the actions that led to it.
+data Trail { actions: List<Action>, end: Morning }
+
+// A trail that has yet to be explored. Those with lower scores go first, and then older ones.
+data Lead { trail: Trail, score: Int, serial: Int }
+
+fn goes_first(a: Lead, b: Lead) -> Bool { (a.score, a.serial) < (b.score, b.serial) }
+
+// Tries the most promising mornings first. None is left out, so running out of them means that
+// there's no way.
+pub fn explore(start: Morning, limit: Int = max_positions) -> Outlook {
+  var seen = Set<Morning>(), leads = Heap<Lead>()
+  seen.add(start)
+  leads.push(Lead { trail: Trail { actions: [], end: start }, score: 0, serial: 0 }, goes_first)
+  while leads.pop(goes_first) is some(lead) {
+    if lead.trail.end.is_finished() { return :way(lead.trail.actions) }
+    if seen.size > limit { return :unknown }
+    for option in take lead.trail.end.options() {
+      if seen.add(option.next) {
+        trail = Trail { actions: lead.trail.actions + [option.action], end: option.next }
+        leads.push(Lead { score: trail.score(), trail, serial: seen.size }, goes_first)
+      }
+    }
+  }
+
+  :lost
+}
+
+// The weights here and below were tuned on random play. They only affect which way is found, and
+// how soon.
+fn Trail.score(self) -> Int {
+  task = @end.tasks_left.first() else return 0
+  tilt = @end.layout.tilt()
+  limit = task.chore.tilt_limit
+  excess_tilt = max(tilt.right.abs() - limit, 0) + max(tilt.out.abs() - limit, 0)
+  100 * @end.tasks_left.size + 4 * moves_to_set_up(@end.layout, task) + excess_tilt + @actions.size
+}
+
+// Guesses how many moves would put the task's things at hand, if nothing were in the way.
+fn moves_to_set_up(layout: Layout, task: Task) -> Int {
+  source = layout.square_of(task.chore.holding)
+  fetching = match task.climber {
+    some(climber) => moves_to_fetch(layout, climber, task.chore.holding)
+    none => min(
+      moves_to_fetch(layout, :ana, task.chore.holding),
+      moves_to_fetch(layout, :ben, task.chore.holding),
+    )
+  }
+
+  carrying = match task.chore.effect {
+    :pour(_, target) => squares_apart(source, layout.square_of(target)) - 1
+    :heat => squares_apart(source, layout.square_of(:stove))
+      - 1
+      + Int(layout.item(:stove).place is :held(_))
+    :swallow(_) => 0
+  }
+
+  fetching + carrying
+}
+
+fn moves_to_fetch(layout: Layout, climber: Climber, thing: Thing) -> Int {
+  held = layout.held_by(climber)
+  if held == thing { return 0 }
+  squares_apart(layout.person(climber).square, layout.square_of(thing)) + Int(held is not none)
+}
+
+fn squares_apart(a: Square, b: Square) -> Int { (a.right - b.right).abs() + (a.out - b.out).abs() }

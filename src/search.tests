@@ -1,0 +1,41 @@
+import ./breakfasts
+import ./samples { actions_in, after_all, reachable_from, scattered_mornings }
+
+// In the second breakfast, this leaves plenty to do and no way to finish.
+fn lost_morning() -> Morning {
+  script = "ana take kettle, ana put right, ben take mug, ana in, ana take bag, ben put left"
+  after_all(breakfasts.all[1].start, actions_in(script))
+}
+
+test "a way is found from the start of each breakfast" {
+  start = breakfasts.all[each(0..breakfasts.all.size)].start
+  :way(way) = explore(start) else panic("no way was found")
+  end = after_all(start, way)
+  expect end.is_finished() and explore(end) == :way([])
+}
+
+test "a morning is only called lost once all that it leads to has been seen" {
+  reached = reachable_from(lost_morning())
+  expect reached.size == 2028 and not reached.any(morning => morning.is_finished())
+  expect explore(lost_morning(), limit: 2028) == :lost
+  expect explore(lost_morning(), limit: 2027) == :unknown
+}
+
+test "every way finishes and no lost morning can, wherever things are" {
+  var ways = 0, losses = 0
+  for morning in scattered_mornings().first_items(300) {
+    match explore(morning) {
+      :way(way) => {
+        expect after_all(morning, way).is_finished()
+        ways += 1
+      }
+      :lost => {
+        expect not reachable_from(morning).any(reached => reached.is_finished())
+        losses += 1
+      }
+      :unknown => panic("the search gave up")
+    }
+  }
+
+  expect ways > 0 and losses > 0
+}

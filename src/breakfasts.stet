@@ -145,6 +145,17 @@ pub fn Breakfast.next_on_route(self, morning: Morning) -> Action? {
   none
 }
 
+// Returns the rest of the route from each morning that it passes through.
+pub fn Breakfast.route_from_each_stop(self) -> Map<Morning, List<Action>> {
+  var rests = Map<Morning, List<Action>>(), on_route = @start
+  for done, action in @route {
+    rests[on_route] = @route[done..]
+    on_route = on_route.after(action) catch _ { panic("a route is never refused") }
+  }
+
+  rests
+}
+
 fn Breakfast.is_finished_by_route(self) -> Bool {
   var morning = @start
   for action in @route {

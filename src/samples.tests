@@ -1,6 +1,6 @@
 // Mornings and actions for the other tests to try. Stet can't generate a Morning by itself.
 import random
-import ./breakfasts
+import ./breakfasts { Breakfast }
 import ./chores { Chore, Task }
 import ./commands
 import ./layout { Climber, Item, Layout, Person, Place, Portion, Thing }
@@ -55,6 +55,26 @@ pub fn reachable_from(start: Morning) -> Set<Morning> {
   }
 
   reached
+}
+
+// Returns the mornings before each move of the route.
+pub fn stops_of(breakfast: Breakfast) -> List<Morning> {
+  List.filled_by(breakfast.route.size, done => after_all(breakfast.start, breakfast.route[..done]))
+}
+
+// Tries every sequence of up to `depth` moves, and returns the least count of one that finishes, or
+// that reaches one of a route's stops and follows it from there.
+pub fn least_count(morning: Morning, stops: [Morning], depth: Int = 4) -> Int? {
+  if morning.is_finished() { return 0 }
+  var counts = List<Int>()
+  if stops.find(morning) is some(done) { counts.push(stops.size - done) }
+  if depth == 0 { return counts.min() }
+  for action in every_action() {
+    next = morning.after(action) catch _ { continue }
+    if least_count(next, stops, depth - 1) is some(count) { counts.push(1 + count) }
+  }
+
+  counts.min()
 }
 
 // Returns mornings with everything anywhere, as a new breakfast might have it. Unlike the five that

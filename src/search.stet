@@ -1,18 +1,59 @@
 // Finds out whether a morning can be finished, by playing ahead under the real rules.
+import ./breakfasts { Breakfast }
 import ./chores { Task }
 import ./layout { Climber, Layout, Thing }
-import ./morning { Action, Morning }
+import ./morning { Action, Morning, Option }
 import ./platform { Square }
 
 // A search gives up once it has seen more positions than this. The limit isn't a time, so that the
 // same lines always get the same replies.
 pub const max_positions = 100_000
 
+// Every sequence of up to this many moves is tried, in case it finishes or joins par's route.
+const lookahead = 4
+
 // A way is the actions that finish the breakfast, so a finished one has an empty way.
 pub type Outlook = way(List<Action>) | lost | unknown
 
 // A morning that a search has reached, and the actions that led to it.
 data Trail { actions: List<Action>, end: Morning }
+
+fn Trail.then(self, take option: Option) -> Trail {
+  Trail { actions: @actions + [option.action], end: option.next }
+}
+
+// Returns the shortest of the ways that finish or join par's route within the lookahead. Of equals,
+// it's the one that joins soonest, so that a player on the route is kept on it.
+pub fn nearby_way(start: Morning, breakfast: Breakfast) -> List<Action>? {
+  route_from = breakfast.route_from_each_stop()
+  var seen = Set.of([start]), trails: List<Trail> = [Trail { actions: [], end: start }]
+  var best: List<Action>? = none
+  for depth in 0..=lookahead {
+    var longer = List<Trail>()
+    for trail in trails {
+      if trail.end.is_finished() {
+        best = shorter(best, trail.actions)
+      } else if route_from.get(trail.end) is some(rest) {
+        best = shorter(best, trail.actions + rest)
+      }
+
+      if depth == lookahead { continue }
+      for option in take trail.end.options() {
+        if seen.add(option.next) { longer.push(trail.then(option)) }
+      }
+    }
+
+    trails = longer
+  }
+
+  best
+}
+
+// The first wins a tie.
+pub fn shorter(take first: List<Action>?, take second: List<Action>) -> List<Action> {
+  way = first else return second
+  if way.size <= second.size { way } else { second }
+}
 
 // A trail that has yet to be explored. Those with lower scores go first, and then older ones.
 data Lead { trail: Trail, score: Int, serial: Int }
@@ -22,15 +63,14 @@ fn goes_first(a: Lead, b: Lead) -> Bool { (a.score, a.serial) < (b.score, b.seri
 // Tries the most promising mornings first. None is left out, so running out of them means that
 // there's no way.
 pub fn explore(start: Morning, limit: Int = max_positions) -> Outlook {
-  var seen = Set<Morning>(), leads = Heap<Lead>()
-  seen.add(start)
+  var seen = Set.of([start]), leads = Heap<Lead>()
   leads.push(Lead { trail: Trail { actions: [], end: start }, score: 0, serial: 0 }, goes_first)
   while leads.pop(goes_first) is some(lead) {
     if lead.trail.end.is_finished() { return :way(lead.trail.actions) }
     if seen.size > limit { return :unknown }
     for option in take lead.trail.end.options() {
       if seen.add(option.next) {
-        trail = Trail { actions: lead.trail.actions + [option.action], end: option.next }
+        trail = lead.trail.then(option)
         leads.push(Lead { score: trail.score(), trail, serial: seen.size }, goes_first)
       }
     }

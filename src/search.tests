@@ -1,5 +1,8 @@
+import random
 import ./breakfasts
-import ./samples { actions_in, after_all, reachable_from, scattered_mornings }
+import ./samples {
+  actions_in, after_all, least_count, reachable_from, scattered_mornings, stops_of,
+}
 
 // In the second breakfast, this leaves plenty to do and no way to finish.
 fn lost_morning() -> Morning {
@@ -38,4 +41,26 @@ test "every way finishes and no lost morning can, wherever things are" {
   }
 
   expect ways > 0 and losses > 0
+}
+
+test "the nearby way from a morning on par's route is the rest of that route" {
+  breakfast = breakfasts.all[each(0..breakfasts.all.size)]
+  for done, stop in stops_of(breakfast) {
+    expect nearby_way(stop, breakfast) == breakfast.route[done..]
+  }
+}
+
+test "the nearby way is the best that any four moves give, on walks away from each route" {
+  breakfast = breakfasts.all[each(0..breakfasts.all.size)]
+  stops = stops_of(breakfast)
+  var rng = random.new(1)
+  for stop in stops {
+    var morning = copy stop
+    for _ in 0..12 {
+      morning = rng.choice(morning.options())?.next else break
+      nearby = nearby_way(morning, breakfast)
+      expect nearby.map(way => way.size) == least_count(morning, stops)
+      if nearby is some(way) { expect after_all(morning, way).is_finished() }
+    }
+  }
 }

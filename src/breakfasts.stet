@@ -4,7 +4,7 @@ import ./commands
 import ./morning { Action, Morning }
 import ./picture
 
-// The route sets par and is what hints follow. It needn't be the shortest.
+// The route sets par and is what hints follow from the start. It needn't be the shortest.
 pub data Breakfast { title: Text, story: Text, start: Morning, route: List<Action> }
 
 const porridge_for_two = [
@@ -132,17 +132,6 @@ fn parse_route(text: Str) -> List<Action> {
     :act(action) = command else panic("a route can only have actions")
     action
   }))
-}
-
-// Returns the route's next action, if the route passes through this morning.
-pub fn Breakfast.next_on_route(self, morning: Morning) -> Action? {
-  var on_route = @start
-  for action in @route {
-    if on_route == morning { return action }
-    on_route = on_route.after(action) catch _ { panic("a route is never refused") }
-  }
-
-  none
 }
 
 // Returns the rest of the route from each morning that it passes through.

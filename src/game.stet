@@ -2,8 +2,9 @@
 import ./breakfasts { Breakfast }
 import ./commands { Count, Mistake }
 import ./layout { Thing }
-import ./morning { Action, Morning }
+import ./morning { Action }
 import ./narration
+import ./position { Position }
 import ./screen
 
 const help_text: Str = embed "help.txt"
@@ -11,15 +12,15 @@ const help_text: Str = embed "help.txt"
 // A breakfast's position in the list, from 1.
 pub type Number = Int where 1 <= it <= breakfasts.all.size
 
-// `past` has the morning before each move so far, oldest first.
-pub type Game { number: Number, morning: Morning, past: List<Morning> = [] }
+// `past` has the position before each move so far, oldest first.
+pub type Game { number: Number, now: Position, past: List<Position> = [] }
 
 pub fn Game.new(number: Number) -> Game {
   // This is the start from which the breakfast is proved finishable.
-  claim result.number == number and result.morning == breakfasts.all[number - 1].start
+  claim result.number == number and result.now.morning == breakfasts.all[number - 1].start
   claim result.past.is_empty()
 
-  Game { number, morning: breakfasts.all[number - 1].start }
+  Game { number, now: Position.first(breakfasts.all[number - 1]) }
 }
 
 fn Game.breakfast(self) -> read Breakfast { breakfasts.all[@number - 1] }
@@ -73,10 +74,10 @@ fn Game.reply_to(edit self, line: Str) -> Text? {
 
 // An action that the rules accept is one more move, and one that they refuse changes nothing.
 spec fn is_played(before: Game, after: Game, action: Action) -> Bool {
-  if before.morning.after(action) returns next {
+  if before.now.morning.after(action) returns next {
     after.number == before.number
-      and after.morning == next
-      and after.past == before.past + [before.morning]
+      and after.now.morning == next
+      and after.past == before.past + [before.now]
   } else {
     after == before
   }
@@ -85,7 +86,7 @@ spec fn is_played(before: Game, after: Game, action: Action) -> Bool {
 spec fn is_undone(before: Game, after: Game, count: Count) -> Bool {
   if count > before.past.size { return after == before }
   after.number == before.number
-    and after.past + [after.morning] == before.past[..before.past.size - count + 1]
+    and after.past + [after.now] == before.past[..before.past.size - count + 1]
 }
 
 spec fn is_chosen(before: Game, after: Game, number: Int) -> Bool {
@@ -93,8 +94,9 @@ spec fn is_chosen(before: Game, after: Game, number: Int) -> Bool {
 }
 
 fn Game.act(edit self, action: Action) -> Text {
-  told = narration.tell(@morning, action) catch refused { return "Refused: {refused.reason}." }
-  @past.push(replace(edit @morning, told.morning))
+  told = narration.tell(@now.morning, action) catch refused { return "Refused: {refused.reason}." }
+  next = @now.advance(told.morning, @breakfast())
+  @past.push(replace(edit @now, next))
   "{told.text}\n\n{@view()}"
 }
 
@@ -102,29 +104,28 @@ fn Game.undo(edit self, count: Count) -> Text {
   if @past.is_empty() { return "There's nothing to undo." }
   if count > @past.size { return "You've only made {moves(@past.size)}." }
   kept = @past.size - count
-  @morning = @past[kept]
+  @now = @past[kept]
   @past.truncate(kept)
   "Took back {moves(count)}.\n\n{@view()}"
 }
 
-// There's no search here, so a player who has left the known route is led back to it.
 fn Game.hint(self) -> Text {
-  if @morning.is_finished() { return "There's nothing left to do but the washing up." }
-  breakfast = @breakfast()
-  if breakfast.next_on_route(@morning) is some(action) { return "Try: {commands.spell(action)}" }
-  outlook = if @morning.is_stuck() {
-    "There's no way on from here."
-  } else {
-    "Your way may work, but it's off the route that I know."
+  if @now.morning.is_finished() { return "There's nothing left to do but the washing up." }
+  match @now.outlook {
+    :way(way) => way_on(way)
+    :lost => "There's no way on from here.\n{@way_back()}"
+    :unknown => "I can't tell whether there's a way on from here.\n{@way_back()}"
   }
+}
 
-  for index, earlier in reverse @past {
-    if breakfast.next_on_route(earlier) is some(action) {
-      return "{outlook}\nTry: undo {@past.size - index}, and then {commands.spell(action)}"
-    }
-  }
+fn way_on(way: [Action]) -> Text {
+  "Try: {commands.spell(way[0])}\nI know a way to finish from here in {moves(way.size)}."
+}
 
-  panic("every game begins on its route")
+fn Game.way_back(self) -> Text {
+  count = @now.moves_since_way
+  :way(way) = @past[@past.size - count].outlook else panic("a way was known there")
+  "Try: undo {count}, and then {commands.spell(way[0])}"
 }
 
 fn Game.begin(edit self, number: Number) -> Text {
@@ -145,12 +146,13 @@ fn Game.introduction(self) -> Text {
 fn Game.view(self) -> Text {
   breakfast = @breakfast()
   task_count = breakfast.start.tasks_left.size
-  tasks_done = task_count - @morning.tasks_left.size
+  tasks_done = task_count - @now.morning.tasks_left.size
   progress = "{tasks_done} of {task_count} tasks done, in {moves(@past.size)}"
-  drawing = "{breakfast.title}: {progress} (par {breakfast.route.size})\n{screen.draw(@morning)}"
-  if @morning.is_finished() {
+  drawing =
+    "{breakfast.title}: {progress} (par {breakfast.route.size})\n{screen.draw(@now.morning)}"
+  if @now.morning.is_finished() {
     "{drawing}\n\n{@ending()}"
-  } else if @morning.is_stuck() {
+  } else if @now.morning.is_stuck() {
     "{drawing}\n\nYou're stuck: every action would be refused. Type undo or restart."
   } else {
     drawing

@@ -1,4 +1,5 @@
 import ./chores { Task, cooking_limit, eating_limit }
+import ./morning { Morning }
 import ./picture
 import ./reader { read_screen }
 import ./samples { every_action, scattered_mornings }
@@ -12,6 +13,12 @@ fn Game.play(edit self, script: Str) -> Text {
 
 fn Game.follow_route(edit self) -> Text {
   @play(@breakfast().route.map(action => commands.spell(action)).join(","))
+}
+
+// A game whose one move has somehow led to this morning.
+fn game_at(morning: Morning) -> Game {
+  start = Game.new(1)
+  Game { number: 1, now: start.now.advance(morning, start.breakfast()), past: [start.now] }
 }
 
 test "an action is counted, and is followed by the platform" {
@@ -145,29 +152,33 @@ test "play begins the breakfast that it names, from any other" {
   expect game == Game.new(number)
 }
 
-test "a hint gives the next move, or the way back to the route" {
+test "a hint gives the next move and counts the way, on the route or off it" {
   var game = Game.new(1)
-  expect game.play("hint") == "Try: ana take water"
-  expect game.play("ana take water, ben in, ben out, hint") == "Try: ana fill"
-  expect game.play("ben in, ben take oats, hint").ends_with("Try: undo 2, and then ana fill")
+  expect game.play("hint") == "Try: ana take water\nI know a way to finish from here in 19 moves."
+  expect game.play("ana take water, ben in, ben out, hint")
+    == "Try: ana fill\nI know a way to finish from here in 18 moves."
+  off_route = game.play("ben in, ben take oats, hint")
+  expect off_route.contains("I know a way") and not off_route.contains("undo")
 }
 
-test "a player with no action left is told so, and isn't told that their way may work" {
+test "a player with no action left is told so, and how far to undo" {
   var game = Game.new(1)
   reply = game.play("ben right, ana take stove, ben in")
-  expect every_action().all(action => game.morning.after(action) fails)
-  expect game.play("hint") == "There's no way on from here.\nTry: undo 3, and then ana take water"
+  expect every_action().all(action => game.now.morning.after(action) fails)
+  expect game.play("hint").starts_with("There's no way on from here.\nTry: undo 1, and then ")
   expect reply.ends_with("\n\nYou're stuck: every action would be refused. Type undo or restart.")
 }
 
-test "the screen and the hint speak of a dead end just when every action is refused" {
+test "the screen says stuck just when every action is refused, and then hint knows no way" {
   var dead_ends = 0
   for morning in scattered_mornings() {
-    var game = Game { number: 1, morning, past: [Game.new(1).morning] }
+    var game = game_at(morning)
     is_dead_end = every_action().all(action => morning.after(action) fails)
-    if is_dead_end { dead_ends += 1 }
     expect game.play("look").contains("You're stuck") == is_dead_end
-    expect game.play("hint").contains("may work") == not is_dead_end
+    if is_dead_end {
+      dead_ends += 1
+      expect game.play("hint").starts_with("There's no way on from here.")
+    }
   }
 
   expect dead_ends > 0
@@ -179,12 +190,16 @@ test "following the hints finishes a breakfast, whatever was done before" (
 ) {
   var game = Game.new(number)
   for action in wandering { _ = game.play(commands.spell(action)) }
-  for _ in 0..game.breakfast().route.size {
-    (_, advice) = game.play("hint").cut_text("Try: ")
-    if advice is some(lines) { _ = game.play(lines.replace("and then", "")) }
+  if game.play("hint").cut_text("Try: undo").1 is some(advice) {
+    _ = game.play("undo {advice.replace("and then", "")}")
   }
 
-  expect game.morning.is_finished()
+  :way(way) = copy game.now.outlook else panic("no way is known")
+  for _ in 0..way.size {
+    if game.play("hint").lines()[0].strip_prefix("Try: ") is some(line) { _ = game.play(line) }
+  }
+
+  expect game.now.morning.is_finished()
 }
 
 fn too_wide(text: Str) -> List<Str> { text.lines().filter(line => line.char_count() > 80) }
@@ -197,9 +212,11 @@ test "each route fits in 80 columns, as do the welcome and the help" {
 }
 
 test "the reply to any action fits in 80 columns, wherever things are" {
+  set_time_limit(180s)  // Each accepted action is followed by a search.
   for morning in scattered_mornings() {
+    before = game_at(morning)
     for action in every_action() {
-      var game = Game { number: 1, morning }
+      var game = copy before
       expect too_wide(game.play(commands.spell(action))) == []
     }
   }
@@ -216,7 +233,7 @@ test "a long refusal is wrapped, and loses no word" {
 
 test "the ending fits in 80 columns after ten thousand moves" {
   var game = Game.new(1)
-  game.past = List.filled(10_000, game.morning)
+  game.past = List.filled(10_000, game.now)
   ending = game.follow_route()
   expect ending.contains("over in 10,019 moves") and too_wide(ending) == []
 }
@@ -228,7 +245,7 @@ test "the warnings fit in 80 columns when everything would slide" {
     mug   . oats    . ben
     """)
 
-  var game = Game { number: 1, morning: Morning.new(layout, [Task { chore: :fill }]) }
+  var game = game_at(Morning.new(layout, [Task { chore: :fill }]))
   view = game.play("look")
   expect too_wide(view) == []
   expect read_screen(view)?.would_slide == Thing.all.map(thing => "{thing.name} right")

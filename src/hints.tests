@@ -1,0 +1,67 @@
+// Holds hints to their rules, going only by what's printed.
+import ./breakfasts
+import ./commands
+import ./game { Game }
+
+// Returns the reply to the last of the comma-separated lines, none of which may be refused.
+fn play(edit sitting: Game, script: Str) -> Text {
+  var reply = ""
+  for line in script.split(',') {
+    reply = sitting.respond(line) else panic("the game ended")
+    expect not reply.starts_with("Refused")
+  }
+
+  reply
+}
+
+data Hint { move: Text, count: Int }
+
+// Returns none unless the hint knows a way.
+fn read_hint(reply: Str) -> Hint? {
+  [first, last] = reply.lines() else return none
+  count = try last.strip_prefix("I know a way to finish from here in ")
+  Hint { move: try first.strip_prefix("Try: "), count: try count.cut(' ').0.to_int() }
+}
+
+fn known_hint(edit sitting: Game) -> Hint {
+  read_hint(play(edit sitting, "hint")) else panic("no way is known")
+}
+
+// Follows hints to the finish, and returns them.
+fn follow_hints(edit sitting: Game) -> List<Hint> {
+  var followed = List<Hint>()
+  loop {
+    hint = known_hint(edit sitting)
+    expect hint.count >= 1 and followed.all(earlier => hint.count < earlier.count)
+    followed.push(hint)
+    if play(edit sitting, hint.move).contains("Breakfast is over") { return followed }
+  }
+}
+
+test "hints from the start play par's route, and count down by one" {
+  (number, par) = each((1, 19), (2, 19), (3, 20), (4, 26), (5, 34))
+  var sitting = Game.new(number)
+  hints = follow_hints(edit sitting)
+  expect hints.map(hint => hint.move) == breakfasts.all[number - 1].route.map(commands.spell)
+  expect hints.map(hint => hint.count) == List.filled_by(par, done => par - done)
+  expect play(edit sitting, "look").contains("That's par.")
+}
+
+test "within four moves of a finish, the count is the fewest" {
+  var sitting = Game.new(1)
+  _ = play(edit sitting, """
+    ben in, ben take oats, ana take water, ana left, ben right, ben out, ben put left, ana fill,
+    ana put out, ana take kettle, ana boil, ben take kettle, ben stir, ben put in, ben take oats
+    """)
+
+  hint = known_hint(edit sitting)
+  expect hint.move is "ana take oats" | "ben pass" and hint.count == 4
+  expect play(edit sitting, "ana take oats, ana eat, ben take oats, hint")
+    == "Try: ben eat\nI know a way to finish from here in 1 move."
+}
+
+test "a step off par's route costs no more than the step back" {
+  var sitting = Game.new(5)
+  _ = play(edit sitting, "ben take kettle")
+  expect follow_hints(edit sitting)[0].count <= 35
+}

@@ -152,11 +152,21 @@ fn Game.view(self) -> Text {
     "{breakfast.title}: {progress} (par {breakfast.route.size})\n{screen.draw(@now.morning)}"
   if @now.morning.is_finished() {
     "{drawing}\n\n{@ending()}"
-  } else if @now.morning.is_stuck() {
-    "{drawing}\n\nYou're stuck: every action would be refused. Type undo or restart."
+  } else if @now.outlook is :lost {
+    "{drawing}\n\n{@warning()}"
   } else {
     drawing
   }
+}
+
+fn Game.warning(self) -> Text {
+  trouble = if @now.morning.is_stuck() {
+    "You're stuck: every action would be refused."
+  } else {
+    "This breakfast can't be finished from here."
+  }
+
+  "{trouble} Type undo {@now.moves_since_way} or restart."
 }
 
 fn Game.ending(self) -> Text {

@@ -166,7 +166,29 @@ test "a player with no action left is told so, and how far to undo" {
   reply = game.play("ben right, ana take stove, ben in")
   expect every_action().all(action => game.now.morning.after(action) fails)
   expect game.play("hint").starts_with("There's no way on from here.\nTry: undo 1, and then ")
-  expect reply.ends_with("\n\nYou're stuck: every action would be refused. Type undo or restart.")
+  expect reply.ends_with("\n\nYou're stuck: every action would be refused. Type undo 1 or restart.")
+  expect not reply.contains("can't be finished")
+}
+
+// Makes a move whose search gives up at once.
+fn Game.play_unsure(edit self, line: Str) {
+  :act(action) = commands.parse(line) else panic("not an action")
+  next = @now.advance(@now.morning.after(action), @breakfast(), limit: 0)
+  @past.push(replace(edit @now, next))
+}
+
+test "where the game can't tell, only hint says so, and no undo is advised that lands there" {
+  var game = Game.new(2)
+  known = game.play("ana take kettle, ana put right, ben take mug, ana in, hint")
+  move = known.lines()[0].trim_prefix("Try: ")
+  game.play_unsure("ana take bag")
+  unsure = "I can't tell whether there's a way on from here.\nTry: undo 1, and then {move}"
+  expect game.play("hint") == unsure
+  expect game.play("look").ends_with(screen.draw(game.now.morning))
+
+  expect game.play("ben put left").ends_with("from here. Type undo 2 or restart.")
+  expect game.play("hint") == "There's no way on from here.\nTry: undo 2, and then {move}"
+  expect game.play("undo, hint") == unsure
 }
 
 test "the screen says stuck just when every action is refused, and then hint knows no way" {

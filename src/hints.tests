@@ -65,3 +65,35 @@ test "a step off par's route costs no more than the step back" {
   _ = play(edit sitting, "ben take kettle")
   expect follow_hints(edit sitting)[0].count <= 35
 }
+
+fn warning(undos: Int) -> Text {
+  "\n\nThis breakfast can't be finished from here. Type undo {undos} or restart."
+}
+
+test "the move that loses a breakfast is warned of at once, and play goes on" {
+  var sitting = Game.new(5)
+  for line in ["ben take kettle", "ben left", "ben put out", "ana take bag"] {
+    expect not play(edit sitting, line).contains("restart")
+  }
+
+  var follower = copy sitting
+  _ = follow_hints(edit follower)
+  expect play(edit sitting, "ana in").ends_with(warning(1))
+  expect play(edit sitting, "look").ends_with(warning(1))
+  expect play(edit sitting, "ana out").ends_with(warning(2))
+  expect play(edit sitting, "undo").ends_with(warning(1))
+}
+
+test "the advised undo clears the warning, and brings back the same hint" {
+  var sitting = Game.new(2)
+  script = "ana take kettle, ana put right, ben take mug, ana in, ana take bag"
+  expect not play(edit sitting, script).contains("restart")
+  before = play(edit sitting, "hint")
+  move = known_hint(edit sitting).move
+
+  expect play(edit sitting, "ben put left").ends_with(warning(1))
+  expect play(edit sitting, "ben take mug").ends_with(warning(2))
+  expect play(edit sitting, "hint") == "There's no way on from here.\nTry: undo 2, and then {move}"
+  expect not play(edit sitting, "undo 2").contains("restart")
+  expect play(edit sitting, "hint") == before
+}

@@ -8,7 +8,7 @@ pub type Command =
   | act(Action)
   | look
   | undo(Count)
-  | hint
+  | hint(Count)
   | restart
   | list
   | play(Int)
@@ -25,6 +25,7 @@ pub table Mistake | advice: Str {
   no_thing        | "Say what to take: stove, water, kettle, oats, mug or bag."
   no_direction    | "Say just where to put it: left, right, in or out."
   no_count        | "Type undo by itself, or with a number of moves, as in: undo 3."
+  no_hint_count   | "Type hint by itself, or with a number of moves, as in: hint 3."
   no_breakfast    | "Type play with a breakfast's number. Type list to see them."
   extra_words     | "That needs just two words, as in: ana pass, ana fill or ana left."
 }
@@ -35,9 +36,11 @@ pub fn parse(line: Str) -> Command {
   match words {
     [] | ["look"] => :look
     ["undo" | "u"] => :undo(1)
-    ["undo" | "u", count] if count.to_int() is some(moves) and moves >= 1 => :undo(moves)
+    ["undo" | "u", count] if parse_count(count) is some(moves) => :undo(moves)
     ["undo" | "u", ..] => fail Mistake.no_count
-    ["hint"] => :hint
+    ["hint"] => :hint(1)
+    ["hint", count] if parse_count(count) is some(moves) => :hint(moves)
+    ["hint", ..] => fail Mistake.no_hint_count
     ["restart"] => :restart
     ["list"] => :list
     ["play", number] => :play(number.to_int() else fail Mistake.no_breakfast)
@@ -48,6 +51,8 @@ pub fn parse(line: Str) -> Command {
     else => :act(parse_action(words))
   }
 }
+
+fn parse_count(word: Str) -> Count? { Count.of(try word.to_int()) }
 
 // There has to be at least one word.
 fn parse_action(words: [Str]) -> Action {

@@ -21,6 +21,28 @@ test "undo, help and quit have other names" {
   expect parse("?") == :help and parse("exit") == :quit
 }
 
+test "hint takes just the numbers that undo takes" {
+  word = each(
+    "1",
+    "3",
+    "+3",
+    "03",
+    "0",
+    "-1",
+    "1.5",
+    "1 2",
+    "oats",
+    "9223372036854775807",
+    "9223372036854775808",
+  )
+  undo: Command? = parse("undo {word}") catch _ { none }
+  if undo is some(:undo(count)) {
+    expect parse("hint {word}") == :hint(count)
+  } else {
+    expect parse("hint {word}") fails :no_hint_count
+  }
+}
+
 test "a mistake gets the advice that fits it" {
   expect parse(each("dance", "look left", "é")) fails :unknown
   expect parse(each("take kettle", "fill", "left")) fails :no_climber

@@ -45,7 +45,7 @@ pub fn Game.respond(edit self, line: Str) -> Text? {
       :restart => self == Game.new(old @number)
       :play(number) => is_chosen(old self, self, number)
       :next => is_chosen(old self, self, old @number + 1)
-      :look | :hint | :list | :help | :quit => self == old self
+      :look | :hint(_) | :list | :help | :quit => self == old self
     }
   } else {
     self == old self
@@ -62,7 +62,7 @@ fn Game.reply_to(edit self, line: Str) -> Text? {
     :act(action) => @act(action)
     :look => @view()
     :undo(count) => @undo(count)
-    :hint => @hint()
+    :hint(count) => @hint(count)
     :restart => @begin(@number)
     :list => breakfast_list()
     :play(number) => @begin(Number.of(number) else return "{Mistake.no_breakfast.advice}")
@@ -109,17 +109,18 @@ fn Game.undo(edit self, count: Count) -> Text {
   "Took back {moves(count)}.\n\n{@view()}"
 }
 
-fn Game.hint(self) -> Text {
+fn Game.hint(self, count: Count) -> Text {
   if @now.morning.is_finished() { return "There's nothing left to do but the washing up." }
   match @now.outlook {
-    :way(way) => way_on(way)
+    :way(way) => way_on(way, count)
     :lost => "There's no way on from here.\n{@way_back()}"
     :unknown => "I can't tell whether there's a way on from here.\n{@way_back()}"
   }
 }
 
-fn way_on(way: [Action]) -> Text {
-  "Try: {commands.spell(way[0])}\nI know a way to finish from here in {moves(way.size)}."
+fn way_on(way: [Action], count: Count) -> Text {
+  shown = way.first_items(count).map(commands.spell).join("\nThen: ")
+  "Try: {shown}\nI know a way to finish from here in {moves(way.size)}."
 }
 
 fn Game.way_back(self) -> Text {

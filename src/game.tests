@@ -103,6 +103,10 @@ test "the help gives the real limits" {
   ]
 }
 
+test "the help covers hints and lost breakfasts" {
+  expect help().contains(each("hint, hint 3", "can't be finished", "can't tell"))
+}
+
 test "the help doesn't promise that any easing of the slope stops a slide" {
   var game = Game.new(1)
   expect game.play("ana take kettle, ana left, ana left").contains("12° left")
@@ -183,7 +187,7 @@ test "where the game can't tell, only hint says so, and no undo is advised that 
   move = known.lines()[0].trim_prefix("Try: ")
   game.play_unsure("ana take bag")
   unsure = "I can't tell whether there's a way on from here.\nTry: undo 1, and then {move}"
-  expect game.play("hint") == unsure
+  expect game.play("hint") == unsure and game.play("hint 3") == unsure
   expect game.play("look").ends_with(screen.draw(game.now.morning))
 
   expect game.play("ben put left").ends_with("from here. Type undo 2 or restart.")

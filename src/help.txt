@@ -9,10 +9,13 @@ Climbers and directions can be cut to a letter, as in "a l" or "b put o".
 Other commands:
   look                show the platform again
   undo, undo 3        take back a move, or several
-  hint                show the next move of a route that finishes
+  hint, hint 3        show the next move, or several, of a way to finish from
+                      here, and how long it is. It may not be the shortest
   restart             start this breakfast again
   list, play 2, next  see the breakfasts, or go to another
   help, quit
+If a breakfast can't be finished any more, the screen and hint say so, and how
+many moves to undo. Very rarely the game can't tell, and then only hint says so.
 
 How the platform works:
   The numbers are weights. Each unit tips the floor 1° for every square that

@@ -47,6 +47,25 @@ test "hints from the start play par's route, and count down by one" {
   expect play(edit sitting, "look").contains("That's par.")
 }
 
+test "hint with a number shows that many moves, or all that there are" {
+  var sitting = Game.new(1)
+  expect play(edit sitting, "hint 3") == """
+    Try: ana take water
+    Then: ana fill
+    Then: ana put in
+    I know a way to finish from here in 19 moves.
+    """
+
+  expect play(edit sitting, "hint 1") == play(edit sitting, "hint")
+  expect play(edit sitting, "hint 9223372036854775807").lines().size == 20
+}
+
+test "anything else after hint gets the advice on how to type it" {
+  var sitting = Game.new(1)
+  expect play(edit sitting, each("hint 0", "hint oats", "hint 1 2"))
+    == "Type hint by itself, or with a number of moves, as in: hint 3."
+}
+
 test "within four moves of a finish, the count is the fewest" {
   var sitting = Game.new(1)
   _ = play(edit sitting, """
@@ -56,7 +75,8 @@ test "within four moves of a finish, the count is the fewest" {
 
   hint = known_hint(edit sitting)
   expect hint.move is "ana take oats" | "ben pass" and hint.count == 4
-  expect play(edit sitting, "ana take oats, ana eat, ben take oats, hint")
+  _ = play(edit sitting, "ana take oats, ana eat, ben take oats")
+  expect play(edit sitting, each("hint", "hint 5"))
     == "Try: ben eat\nI know a way to finish from here in 1 move."
 }
 
@@ -93,7 +113,8 @@ test "the advised undo clears the warning, and brings back the same hint" {
 
   expect play(edit sitting, "ben put left").ends_with(warning(1))
   expect play(edit sitting, "ben take mug").ends_with(warning(2))
-  expect play(edit sitting, "hint") == "There's no way on from here.\nTry: undo 2, and then {move}"
+  expect play(edit sitting, each("hint", "hint 3"))
+    == "There's no way on from here.\nTry: undo 2, and then {move}"
   expect not play(edit sitting, "undo 2").contains("restart")
   expect play(edit sitting, "hint") == before
 }

@@ -1,7 +1,10 @@
 // Holds hints to their rules, going only by what's printed.
+import random
 import ./breakfasts
 import ./commands
 import ./game { Game }
+import ./morning { Morning }
+import ./samples { actions_in, after_all, least_count, reachable_from, stops_of }
 
 // Returns the reply to the last of the comma-separated lines, none of which may be refused.
 fn play(edit sitting: Game, script: Str) -> Text {
@@ -117,4 +120,64 @@ test "the advised undo clears the warning, and brings back the same hint" {
     == "There's no way on from here.\nTry: undo 2, and then {move}"
   expect not play(edit sitting, "undo 2").contains("restart")
   expect play(edit sitting, "hint") == before
+}
+
+// A moment of a sitting, as the test keeps track of it.
+data Visit { morning: Morning, reply: Text }
+
+// Checks the screen and the hint of the last visit.
+fn check_visit(sitting: Game, visits: [Visit], stops: [Morning]) {
+  here = visits[visits.size - 1]
+  if here.morning.is_finished() {
+    expect here.reply == "There's nothing left to do but the washing up."
+    return
+  }
+
+  var follower = copy sitting
+  view = play(edit follower, "look")
+  if read_hint(here.reply) is some(hint) {
+    expect not view.contains("restart")
+    if least_count(here.morning, stops) is some(least) { expect hint.count <= least }
+    if not play(edit follower, hint.move).contains("Breakfast is over") {
+      expect 1 <= known_hint(edit follower).count < hint.count
+    }
+
+    return
+  }
+
+  expect not reachable_from(here.morning).any(reached => reached.is_finished())
+  known = visits.find_last_where(visit => read_hint(visit.reply) is not none) else panic("no way")
+  undos = visits.size - 1 - known
+  move = visits[known].reply.lines()[0].trim_prefix("Try: ")
+  expect here.reply == "There's no way on from here.\nTry: undo {undos}, and then {move}"
+  expect view.ends_with(". Type undo {undos} or restart.")
+}
+
+test "hints and warnings keep their rules in random play, mixed with hinted moves and undos" {
+  set_time_limit(120s)
+  number = each(1..=breakfasts.all.size)
+  stops = stops_of(breakfasts.all[number - 1])
+  var sitting = Game.new(number), rng = random.new(each(1, 2))
+  var visits: List<Visit> = [Visit { morning: stops[0], reply: play(edit sitting, "hint") }]
+  for _ in 0..200 {
+    here = visits[visits.size - 1]
+    options = here.morning.options()
+    hint = read_hint(here.reply)
+    if options.is_empty() or (hint is none and rng.below(3) == 0) {
+      undos = 1 + rng.below(min(4, visits.size - 1))
+      visits.truncate(visits.size - undos)
+      expect play(edit sitting, "undo {undos}, hint") == visits[visits.size - 1].reply
+      continue
+    }
+
+    line = if hint is some(known) and rng.below(2) == 0 {
+      known.move
+    } else {
+      commands.spell(options[rng.below(options.size)].action)
+    }
+
+    morning = after_all(here.morning, actions_in(line))
+    visits.push(Visit { morning, reply: play(edit sitting, "{line}, hint") })
+    check_visit(sitting, visits, stops)
+  }
 }

@@ -43,3 +43,12 @@ expect_line "Breakfast is over in 19 moves, and nothing was spilled. That's par.
 expect_line "I don't know that one. Type help to see the commands."
 expect_line "Try: ana take water"
 expect_line "Took back 20,000 moves."
+
+# A long sitting in a breakfast that was lost on its sixth move.
+{
+  printf 'ana take kettle\nana put right\nben take mug\nana in\nana take bag\n'
+  awk 'BEGIN { for (i = 0; i < 50000; i++) print "ben put left\nben take mug" }'
+  printf 'undo 100000\nhint\n'
+} | "$PROGRAM" 2 | tail -n 40 > out
+expect_line "This breakfast can't be finished from here. Type undo 100000 or restart."
+grep -q "^I know a way to finish from here" out

@@ -99,7 +99,18 @@ pub fn Morning.is_stuck(self) -> Bool {
 
 // Returns each action that would be accepted, with the morning that it leads to.
 pub fn Morning.options(self) -> List<Option> {
-  all_actions.filter_map(action => Option { action, next: @after(action) catch _ { return none } })
+  claim every option in result { @try_action(option.action) == option.next }
+  claim every action: Action {
+    if @try_action(action) is some(next) { result.has(Option { action, next }) }
+  }
+
+  prove every action: Action { all_actions.has(action) }
+  all_actions.filter_map(action => Option { action, next: try @try_action(action) })
+}
+
+// Returns none if the action is refused.
+pub fn Morning.try_action(self, action: Action) -> Morning? {
+  @after(action) catch _ { none }
 }
 
 fn check_for_spills(layout: Layout) {

@@ -4,6 +4,7 @@ import ./chores { Task }
 import ./layout { Climber, Layout, Thing }
 import ./morning { Action, Morning, Option }
 import ./platform { Square }
+import ./ways { finishes, is_confined, is_lost, played }
 
 // A search gives up once it has seen more positions than this. The limit isn't a time, so that the
 // same lines always get the same replies.
@@ -14,6 +15,14 @@ const lookahead = 4
 
 // A way is the actions that finish the breakfast, so a finished one has an empty way.
 pub type Outlook = way(List<Action>) | lost | unknown
+
+pub spec fn is_true_of(outlook: Outlook, morning: Morning) -> Bool {
+  match outlook {
+    :way(way) => finishes(morning, way)
+    :lost => is_lost(morning)
+    :unknown => true
+  }
+}
 
 // A morning that a search has reached, and the actions that led to it.
 data Trail { actions: List<Action>, end: Morning }
@@ -63,12 +72,30 @@ fn goes_first(a: Lead, b: Lead) -> Bool { (a.score, a.serial) < (b.score, b.seri
 // Tries the most promising mornings first. None is left out, so running out of them means that
 // there's no way.
 pub fn explore(start: Morning, limit: Int = max_positions) -> Outlook {
+  claim is_true_of(result, start)
+
   var seen = Set.of([start]), leads = Heap<Lead>()
   leads.push(Lead { trail: Trail { actions: [], end: start }, score: 0, serial: 0 }, goes_first)
   while leads.pop(goes_first) is some(lead) {
+    invariant seen.has(start)
+    invariant every each in leads.items() { played(start, each.trail.actions) == each.trail.end }
+    invariant every morning in seen {
+      is_confined(morning, seen) or is_waiting(morning, leads.items())
+    }
+
     if lead.trail.end.is_finished() { return :way(lead.trail.actions) }
     if seen.size > limit { return :unknown }
-    for option in take lead.trail.end.options() {
+    options = lead.trail.end.options()
+    for done, option in options {
+      invariant seen.has(start)
+      invariant every each in leads.items() { played(start, each.trail.actions) == each.trail.end }
+      invariant every each in options[..done] { seen.has(each.next) }
+      invariant every morning in seen {
+        morning == lead.trail.end
+          or is_confined(morning, seen)
+          or is_waiting(morning, leads.items())
+      }
+
       if seen.add(option.next) {
         trail = lead.trail.then(option)
         leads.push(Lead { score: trail.score(), trail, serial: seen.size }, goes_first)
@@ -76,7 +103,12 @@ pub fn explore(start: Morning, limit: Int = max_positions) -> Outlook {
     }
   }
 
+  proof ways.confined_is_lost(start, seen)
   :lost
+}
+
+spec fn is_waiting(morning: Morning, leads: [Lead]) -> Bool {
+  leads.count(lead => lead.trail.end == morning) > 0
 }
 
 // The weights here and below were tuned on random play. They only affect which way is found, and

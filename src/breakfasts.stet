@@ -3,6 +3,7 @@ import ./chores { Task }
 import ./commands
 import ./morning { Action, Morning }
 import ./picture
+import ./ways { finishes, played }
 
 // The route sets par and is what hints follow from the start. It needn't be the shortest.
 pub data Breakfast { title: Text, story: Text, start: Morning, route: List<Action> }
@@ -136,19 +137,30 @@ fn parse_route(text: Str) -> List<Action> {
 
 // Returns the rest of the route from each morning that it passes through.
 pub fn Breakfast.route_from_each_stop(self) -> Map<Morning, List<Action>> {
+  require @is_finished_by_route()
+  claim every stop, rest in result { finishes(stop, rest) }
+
   var rests = Map<Morning, List<Action>>(), on_route = @start
   for done, action in @route {
+    invariant finishes(on_route, @route[done..])
+    invariant every stop, rest in rests { finishes(stop, rest) }
+
+    proof ways.way_goes_on(on_route, @route[done..])
     rests[on_route] = @route[done..]
-    on_route = on_route.after(action) catch _ { panic("a route is never refused") }
+    on_route = on_route.try_action(action) else panic("a route is never refused")
   }
 
   rests
 }
 
-fn Breakfast.is_finished_by_route(self) -> Bool {
+pub fn Breakfast.is_finished_by_route(self) -> Bool {
+  claim if result { finishes(@start, @route) }
+
   var morning = @start
-  for action in @route {
-    morning = morning.after(action) catch _ { return false }
+  for done, action in @route {
+    invariant played(@start, @route[..done]) == morning
+
+    morning = morning.try_action(action) else return false
   }
 
   morning.is_finished()

@@ -14,6 +14,17 @@ pub type Number = Int where 1 <= it <= breakfasts.all.size
 
 // `past` has the position before each move so far, oldest first.
 pub type Game { number: Number, now: Position, past: List<Position> = [] }
+  claim counts_back_to_a_way(@now, @past, @past.size)
+  claim every made, earlier in @past { counts_back_to_a_way(earlier, @past, made) }
+
+// From the position after `made` moves, the advised undo is the fewest that reaches a known way.
+spec fn counts_back_to_a_way(position: Position, past: [Position], made: Int) -> Bool {
+  if position.outlook is :way(_) { return position.moves_since_way == 0 }
+  landing = made - position.moves_since_way
+  0 <= landing < made <= past.size
+    and past[landing].outlook is :way(_)
+    and every between in landing + 1..made { past[between].outlook is not :way(_) }
+}
 
 pub fn Game.new(number: Number) -> Game {
   // This is the start from which the breakfast is proved finishable.
@@ -51,8 +62,16 @@ pub fn Game.respond(edit self, line: Str) -> Text? {
     self == old self
   }
 
+  // The hinted move is accepted, and leaves a shorter way.
+  claim if commands.parse(line) returns :act(action)
+      and (old @now).outlook is :way(way)
+      and way.first() == action {
+    @past.size == old @past.size + 1 and @now.outlook is :way(rest) and rest.size < way.size
+  }
+
   claim (result is none) == (commands.parse(line) returns :quit)
 
+  proof position.hinted_move_is_accepted(@now)
   screen.fit(try @reply_to(line))
 }
 

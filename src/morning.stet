@@ -110,6 +110,8 @@ pub fn Morning.options(self) -> List<Option> {
 
 // Returns none if the action is refused.
 pub fn Morning.try_action(self, action: Action) -> Morning? {
+  claim if @after(action) returns next { result == next } else { result is none }
+
   @after(action) catch _ { none }
 }
 

@@ -34,20 +34,31 @@ fn Trail.then(self, take option: Option) -> Trail {
 // Returns the shortest of the ways that finish or join par's route within the lookahead. Of equals,
 // it's the one that joins soonest, so that a player on the route is kept on it.
 pub fn nearby_way(start: Morning, breakfast: Breakfast) -> List<Action>? {
+  claim if result is some(way) { finishes(start, way) }
+
   route_from = breakfast.route_from_each_stop()
   var seen = Set.of([start]), trails: List<Trail> = [Trail { actions: [], end: start }]
   var best: List<Action>? = none
   for depth in 0..=lookahead {
+    invariant every trail in trails { played(start, trail.actions) == trail.end }
+    invariant if best is some(way) { finishes(start, way) }
+
     var longer = List<Trail>()
     for trail in trails {
+      invariant every each in longer { played(start, each.actions) == each.end }
+      invariant if best is some(way) { finishes(start, way) }
+
       if trail.end.is_finished() {
         best = shorter(best, trail.actions)
       } else if route_from.get(trail.end) is some(rest) {
+        proof ways.play_goes_on(start, trail.actions, trail.end, rest)
         best = shorter(best, trail.actions + rest)
       }
 
       if depth == lookahead { continue }
       for option in take trail.end.options() {
+        invariant every each in longer { played(start, each.actions) == each.end }
+
         if seen.add(option.next) { longer.push(trail.then(option)) }
       }
     }

@@ -40,6 +40,23 @@ pub proof fn play_goes_on(start: Morning, first: [Action], middle: Morning, rest
   }
 }
 
+// A way's first move is accepted, and the rest of it is a way from there.
+pub proof fn way_goes_on(start: Morning, way: [Action]) {
+  require finishes(start, way), way.size > 0
+  claim start.try_action(way[0]) is some(next) and finishes(next, way[1..])
+
+  first_move_is_played(start, way)
+  prove [way[0]] + way[1..] == way
+  if played(start, [way[0]]) is some(next) { play_goes_on(start, [way[0]], next, way[1..]) }
+}
+
+proof fn first_move_is_played(start: Morning, actions: [Action]) {
+  require actions.size > 0, played(start, actions) is not none
+  claim played(start, [actions[0]]) is not none
+
+  if actions.size > 1 { first_move_is_played(start, actions[..actions.size - 1]) }
+}
+
 pub proof fn lost_stays_lost(morning: Morning, next: Morning) {
   require is_lost(morning), leads_to(morning, next)
   claim is_lost(next)

@@ -142,9 +142,6 @@ pub fn Breakfast.route_from_each_stop(self) -> Map<Morning, List<Action>> {
 
   var rests = Map<Morning, List<Action>>(), on_route = @start
   for done, action in @route {
-    invariant finishes(on_route, @route[done..])
-    invariant every stop, rest in rests { finishes(stop, rest) }
-
     proof ways.way_goes_on(on_route, @route[done..])
     rests[on_route] = @route[done..]
     on_route = on_route.try_action(action) else panic("a route is never refused")

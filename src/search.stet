@@ -41,7 +41,6 @@ pub fn nearby_way(start: Morning, breakfast: Breakfast) -> List<Action>? {
   var best: List<Action>? = none
   for depth in 0..=lookahead {
     invariant every trail in trails { played(start, trail.actions) == trail.end }
-    invariant if best is some(way) { finishes(start, way) }
 
     var longer = List<Trail>()
     for trail in trails {
@@ -57,8 +56,6 @@ pub fn nearby_way(start: Morning, breakfast: Breakfast) -> List<Action>? {
 
       if depth == lookahead { continue }
       for option in take trail.end.options() {
-        invariant every each in longer { played(start, each.actions) == each.end }
-
         if seen.add(option.next) { longer.push(trail.then(option)) }
       }
     }
@@ -88,8 +85,9 @@ pub fn explore(start: Morning, limit: Int = max_positions) -> Outlook {
   var seen = Set.of([start]), leads = Heap<Lead>()
   leads.push(Lead { trail: Trail { actions: [], end: start }, score: 0, serial: 0 }, goes_first)
   while leads.pop(goes_first) is some(lead) {
-    invariant seen.has(start)
     invariant every each in leads.items() { played(start, each.trail.actions) == each.trail.end }
+
+    // Once nothing is waiting, no play can leave what's been seen, and none of it is finished.
     invariant every morning in seen {
       is_confined(morning, seen) or is_waiting(morning, leads.items())
     }

@@ -34,10 +34,7 @@ pub proof fn play_goes_on(start: Morning, first: [Action], middle: Morning, rest
   require played(start, first) == middle
   claim played(start, first + rest) == played(middle, rest)
 
-  if rest.size > 0 {
-    play_goes_on(start, first, middle, rest[..rest.size - 1])
-    prove (first + rest)[..first.size + rest.size - 1] == first + rest[..rest.size - 1]
-  }
+  if rest.size > 0 { play_goes_on(start, first, middle, rest[..rest.size - 1]) }
 }
 
 // A way's first move is accepted, and the rest of it is a way from there.
@@ -46,7 +43,6 @@ pub proof fn way_goes_on(start: Morning, way: [Action]) {
   claim start.try_action(way[0]) is some(next) and finishes(next, way[1..])
 
   first_move_is_played(start, way)
-  prove [way[0]] + way[1..] == way
   if played(start, [way[0]]) is some(next) { play_goes_on(start, [way[0]], next, way[1..]) }
 }
 
@@ -66,7 +62,6 @@ pub proof fn lost_stays_lost(morning: Morning, next: Morning) {
   } by {
     prove every attempt: Attempt { not finishes(next, attempt.actions) } by {
       play_goes_on(morning, [action], next, attempt.actions)
-      prove not finishes(morning, Attempt { actions: [action] + attempt.actions }.actions)
     }
   }
 }

@@ -43,9 +43,27 @@ stop it. Now `ben out` would be too much for the kettle:
 | `ana left`, `right`, `in` or `out` | shuffle a square. Either climber can do any of these actions |
 | `ana take kettle`, `ana put left`, `ana pass` | handle a thing on one of the four squares around her |
 | `ana fill`, `boil`, `stir`, `brew`, `eat` or `drink` | do the next task |
-| `undo`, `undo 3`, `restart`, `hint` | get out of trouble |
+| `hint`, `hint 3` | see the next move, or several, of a way to finish from here |
+| `undo`, `undo 3`, `restart` | get out of trouble |
 | `list`, `play 2`, `next` | choose a breakfast |
 | `look`, `help`, `quit` | see the platform, see the rules, or stop |
+
+## Hints and warnings
+After each move, the game looks for a way to finish, and `hint` shows the one that it found:
+
+    Try: ana take water
+    I know a way to finish from here in 19 moves.
+
+It tries every sequence of up to four moves, in case one finishes or joins par's route. Failing
+that, it searches the most promising positions first, so its way may be far from the shortest. If it
+runs out of positions, every screen says so:
+
+    This breakfast can't be finished from here. Type undo 2 or restart.
+
+**The search gives up once it has seen more than 100,000 positions.** The screen then adds nothing,
+and `hint` says that it can't tell. Reaching that limit takes about 0.15 s. In 200,000 positions of
+random play it was never reached, and a move took 1 ms on average and 24 ms at most. To measure that
+again, run `slow/random_play.py tmp/main`.
 
 ## What's proved
 - The tilt is the exact sum of weight times position, counting what's held and what's been eaten.
@@ -69,6 +87,11 @@ stop it. Now `ben out` would be too much for the kettle:
 - You count as stuck just if there's a task left and every action would be refused.
 - Every breakfast can be finished from its start. Each has a route, which is played through the
   real rules as the program is built.
+- When the game knows a way, that way finishes the breakfast and none of its moves is refused.
+  Making its first move leaves the game knowing a shorter one.
+- When the game counts a breakfast as lost, no sequence of moves finishes it, however long.
+- When it knows no way, its count of moves to undo is the fewest that reach a position where it
+  knows one.
 
 The proofs begin once a line has been read as a command, and stop before anything is put into words
 or drawn. They take the weights, each thing's limits and what each task is done with from the game's
@@ -84,9 +107,14 @@ own tables. They're about calls that return, so they don't rule out a crash.
   The other refusals and the rest of the help are tested by example.
 - That in random sittings nothing changes unseen, and nothing slides unless the last screen warned
   of it.
-- That the screen and `hint` say when you're stuck.
+- That the screen and `hint` print what the game knows: the way and its count, the warning, the
+  number to undo, and that you're stuck.
+- That the game can nearly always tell. A search that always gave up would satisfy the proofs. How
+  often it does, and how long a reply takes, are measured by the script above.
+- That hints from a start play par's route, and that a count is no worse than any four moves give by
+  finishing or by joining that route. It's compared with a plain search on random walks.
 - That no line is wider than 80 columns, including those of `--help`.
-- Reading commands and the command line, and hints.
+- Reading commands and the command line.
 
 ## What's checked as it's built or run
 - That a starting arrangement has no overlaps or spills is checked as the program is built.

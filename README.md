@@ -62,7 +62,7 @@ runs out of positions, every screen says so:
 
 **The search gives up once it has seen more than 100,000 positions.** The screen then adds nothing,
 and `hint` says that it can't tell. Reaching that limit takes about 0.15 s. In 200,000 positions of
-random play it was never reached, and a move took 1 ms on average and 24 ms at most. To measure that
+random play it was never reached, and a move took 1 ms on average and 27 ms at most. To measure that
 again, run `slow/random_play.py tmp/main`.
 
 ## What's proved

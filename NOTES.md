@@ -1,7 +1,9 @@
 # Notes
 
 ## Open questions about the spec
-None.
+- Should a line of several actions play on through a slide? The ticket doesn't say, but no screen
+  comes between its actions to warn of one, so playing on would break rule 5. For now the line stops
+  there. That means par's route fits on one line only in the first breakfast.
 
 ## Rules that must always hold
 1. The tilt is exactly what the weights and their positions make it, counting what we're holding.
@@ -17,6 +19,9 @@ None.
    the count that it gave.
 8. I'm never told that a breakfast can't be finished when it can.
 9. An undo that the game advises always lands where the breakfast can be finished.
+10. The moves that a line makes leave the platform, the count of moves, the hint and `undo` just as
+    if I'd typed those moves one to a line.
+11. Every action on a line is either played, in its order, or I'm told that it wasn't.
 
 ## Other rules that a player would notice
 - There are five breakfasts, each with its own starting arrangement and list of tasks.
@@ -35,6 +40,13 @@ None.
 - Things slide one at a time, in the order stove, water, kettle, oats, mug, bag, and each slide
   counts toward the tilt for the next.
 - A refused action isn't a move, and nothing slides after it.
+- Commas separate up to 20 actions on a line, and each is one move. If there are more parts than
+  that, or else one that isn't an action, nothing is played and I'm told why.
+- A line stops at a refused action, but not for losing the breakfast. It also stops before any
+  action but its first that would let something slide, since a screen's warning is only for the next
+  action. That isn't a refusal: the reply says what would slide, and the action can be typed again.
+- A line's reply tells each move, then why it stopped and what wasn't played, if it did stop. One
+  screen follows if a move was made.
 - When `hint` knows a way, it names the first move, or the first few for `hint 3`, and counts the
   whole way. Making that move makes the count smaller. From a breakfast's start, it's par's route.
 - The way needn't be the shortest. But if four moves or fewer would finish, the count is the fewest,

@@ -4,8 +4,11 @@ import ./layout { Climber, Thing }
 import ./morning { Action, Deed }
 import ./platform { Direction }
 
+pub const max_actions = 20  // on one line
+
 pub type Command =
   | act(Action)
+  | act_in_turn(List<Action>)
   | look
   | undo(Count)
   | hint(Count)
@@ -30,7 +33,33 @@ pub table Mistake | advice: Str {
   extra_words     | "That needs just two words, as in: ana pass, ana fill or ana left."
 }
 
+// What's wrong with a line that has commas. Its parts are numbered from 1.
+pub type Unplayable = too_many_parts | not_an_action(Int)
+
+pub fn Unplayable.reason(self) -> Text {
+  match self {
+    :too_many_parts => "a line takes {max_actions} actions at most"
+    :not_an_action(number) => "part {number} isn't an action"
+  }
+}
+
 pub fn parse(line: Str) -> Command {
+  if line.has(',') { :act_in_turn(parse_parts(line)) } else { parse_single(line) }
+}
+
+fn parse_parts(line: Str) -> List<Action> {
+  if line.count(",") + 1 > max_actions { fail Unplayable.too_many_parts }
+  var actions = List<Action>()
+  for part in line.split(',') {
+    command: Command? = parse_single(part) catch _ { none }
+    some(:act(action)) = command else fail Unplayable.not_an_action(actions.size + 1)
+    actions.push(action)
+  }
+
+  actions
+}
+
+fn parse_single(line: Str) -> Command {
   lowered = line.lower_ascii()
   words = lowered.words().list()
   match words {

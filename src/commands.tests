@@ -55,3 +55,14 @@ test "a mistake gets the advice that fits it" {
   expect parse(each("play", "play tea", "play 1 2")) fails :no_breakfast
   expect parse(each("ben pass mug", "ben left left")) fails :extra_words
 }
+
+test "a line with commas reads back as its actions, in order" (first: Action, second: Action) {
+  expect parse("{spell(first)}{each(",", ", ", " \t,  ")}{spell(second)}")
+    == :act_in_turn([first, second])
+}
+
+test "a line's parts are counted before any is read" {
+  expect parse("a l{", a l".repeat(19)}") is :act_in_turn(actions) and actions.size == 20
+  expect parse(",".repeat(19)) fails :not_an_action(1)
+  expect parse(each("a l{", a l".repeat(20)}", ",".repeat(20))) fails :too_many_parts
+}

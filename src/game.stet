@@ -1,6 +1,6 @@
 // One sitting at the game: it takes the player's lines, and returns what to print.
 import ./breakfasts { Breakfast }
-import ./commands { Count, Mistake }
+import ./commands { Count, Mistake, Unplayable }
 import ./layout { Thing }
 import ./morning { Action }
 import ./narration
@@ -52,6 +52,7 @@ pub fn Game.respond(edit self, line: Str) -> Text? {
   claim if commands.parse(line) returns command {
     match command {
       :act(action) => is_played(old self, self, action)
+      :act_in_turn(_) => @number == old @number
       :undo(count) => is_undone(old self, self, count)
       :restart => self == Game.new(old @number)
       :play(number) => is_chosen(old self, self, number)
@@ -76,9 +77,16 @@ pub fn Game.respond(edit self, line: Str) -> Text? {
 }
 
 fn Game.reply_to(edit self, line: Str) -> Text? {
-  command = commands.parse(line) catch mistake { return "{mistake.advice}" }
+  command = commands.parse(line) catch problem {
+    return match problem {
+      Mistake(mistake) => "{mistake.advice}"
+      Unplayable(unplayable) => "Nothing was played: {unplayable.reason()}."
+    }
+  }
+
   match command {
     :act(action) => @act(action)
+    :act_in_turn(actions) => @act_in_turn(actions)
     :look => @view()
     :undo(count) => @undo(count)
     :hint(count) => @hint(count)
@@ -113,10 +121,44 @@ spec fn is_chosen(before: Game, after: Game, number: Int) -> Bool {
 }
 
 fn Game.act(edit self, action: Action) -> Text {
-  told = narration.tell(@now.morning, action) catch refused { return "Refused: {refused.reason}." }
+  account = @make_move(action, is_on_screen: true) catch unplayed { return unplayed.reason }
+  "{account}\n\n{@view()}"
+}
+
+// Plays the actions until one can't be, and shows just the position that's reached.
+fn Game.act_in_turn(edit self, actions: [Action]) -> Text {
+  var accounts = ""
+  for made, action in actions {
+    account = @make_move(action, is_on_screen: made == 0) catch unplayed {
+      stop = "{unplayed.reason}\nNot played: {actions[made..].map(commands.spell).join(", ")}"
+      return if made == 0 { stop } else { "{accounts}{stop}\n\n{@view()}" }
+    }
+
+    accounts.add("{account}\n")
+  }
+
+  "{accounts}\n{@view()}"
+}
+
+data Unplayed { reason: Text }
+
+// Returns the move's account. Only a screen warns of slides, so nothing may slide from a position
+// that the player hasn't been shown.
+fn Game.make_move(edit self, action: Action, is_on_screen: Bool) -> Text {
+  told = narration.tell(@now.morning, action) catch refused {
+    fail Unplayed { reason: "Refused: {refused.reason}." }
+  }
+
+  slides = narration.slides_in(@now.morning.layout, told.morning.layout)
+  if not is_on_screen and not slides.is_empty() {
+    fail Unplayed {
+      reason: "Stopped to warn you: the next action would slide {slides.join(" and ")}.",
+    }
+  }
+
   next = @now.advance(told.morning, @breakfast())
   @past.push(replace(edit @now, next))
-  "{told.text}\n\n{@view()}"
+  told.text
 }
 
 fn Game.undo(edit self, count: Count) -> Text {

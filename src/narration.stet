@@ -37,6 +37,13 @@ pub fn tell(before: Morning, action: Action) -> Told {
   Told { morning: after, text }
 }
 
+// Names each thing that slid in an action, with its direction, as in "the mug right".
+pub fn slides_in(before: Layout, after: Layout) -> List<Text> {
+  Thing.all.filter_map(
+    thing => "the {thing.name} {(try slid(before, after, thing)).direction.word}"
+  )
+}
+
 // No action takes a thing from one square of the floor to another, so one that's there has slid.
 fn slid(before: Layout, after: Layout, thing: Thing) -> slides.Slide? {
   slide = try slides.threat(before, thing)

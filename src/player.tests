@@ -4,8 +4,10 @@ import random
 import ./breakfasts
 import ./commands
 import ./game { Game }
+import ./morning { Morning }
 import ./reader { Reading, read_screen }
-import ./samples { every_action }
+import ./samples { every_action, stops_of }
+import ./screen { fit }
 
 data Player { game: Game, last_seen: Reading }
 
@@ -76,4 +78,82 @@ test "what's printed keeps the rules, on random sittings from each step of each 
   }
 
   expect on_route.last_seen.next_task is none
+}
+
+// Types the actions one to a line, and returns the reply that they should get on a single line.
+fn one_to_a_line(edit sitting: Game, actions: [Text]) -> Text {
+  var told = List<Text>(), view = ""
+  for index, action in actions {
+    var tried = copy sitting
+    reply = tried.respond(action) else panic("the game ended")
+    (account, screen) = reply.cut_text("\n\n")
+    if screen is none {
+      told.push(account)
+    } else if index > 0 and account.contains(" slid ") {
+      slides =
+        account.lines()[1..].map(row => row.lower_ascii().replace(" slid", "").replace("!", ""))
+      told.push("Stopped to warn you: the next action would slide {slides.join(" and ")}.")
+    } else {
+      told.push(account)
+      view = "{reply[account.size..]}"
+      sitting = tried
+      continue
+    }
+
+    told.push("Not played: {actions[index..].join(", ")}")
+    break
+  }
+
+  fit(told.join("\n")) + view
+}
+
+// Returns the reply.
+fn Player.enter_together(edit self, actions: [Text]) -> Text {
+  var singly = copy @game
+  reply = @game.respond(actions.join(",")) else panic("the game ended")
+  expect reply == one_to_a_line(edit singly, actions) and @game == singly
+  expect reply.lines().all(row => row.char_count() <= 80)
+
+  // Each slide uses up one of the last screen's warnings.
+  var warnings = copy @last_seen.would_slide
+  for row in reply.lines().filter(row => row.starts_with("The ") and row.ends_with("!")) {
+    slide = row.trim_prefix("The ").trim_suffix("!").replace(" slid", "")
+    _ = warnings.remove(warnings.find(slide) else panic("a slide wasn't warned of"))
+  }
+
+  if read_screen(reply) is some(seen) { @last_seen = seen }
+  expect read_screen(@game.respond("look") else "") == @last_seen
+  reply
+}
+
+// Returns 2 to 20 actions, most of which would be accepted if they were typed one to a line.
+fn wander(start: Morning, edit rng: random.Rng) -> List<Text> {
+  var morning = copy start, actions = List<Text>()
+  for _ in 0..2 + rng.below(19) {
+    accepted = morning.options().map(option => option.action)
+    choices = if accepted.is_empty() or rng.below(10) == 0 { every_action() } else { accepted }
+    action = choices[rng.below(choices.size)]
+    actions.push(commands.spell(action))
+    if morning.try_action(action) is some(next) { morning = next }
+  }
+
+  actions
+}
+
+test "random lines play as their moves do one to a line, and nothing slides without a warning" {
+  set_time_limit(120s)
+  number = each(1..=breakfasts.all.size)
+  breakfast = breakfasts.all[number - 1]
+  var on_route = Player.new(number), rng = random.new(1), replies = List<Text>()
+  for done, stop in stops_of(breakfast) {
+    for _ in 0..5 {
+      var player = copy on_route
+      replies.push(player.enter_together(wander(stop, edit rng)))
+    }
+
+    on_route.enter(commands.spell(breakfast.route[done]))
+  }
+
+  for outcome in ["Refused", "Stopped"] { expect replies.any(reply => reply.contains(outcome)) }
+  expect replies.any(reply => not reply.contains("Not played"))
 }

@@ -52,3 +52,12 @@ expect_line "Took back 20,000 moves."
 } | "$PROGRAM" 2 | tail -n 40 > out
 expect_line "This breakfast can't be finished from here. Type undo 100000 or restart."
 grep -q "^I know a way to finish from here" out
+
+# A line of ten million commas, and then a hundred lines that each have the most actions.
+{
+  head -c 10000000 /dev/zero | tr '\0' ,
+  awk 'BEGIN { for (i = 0; i < 1000; i++) printf "%sben in, ben out", i % 10 ? ", " : "\n" }'
+  printf '\nundo\n'
+} | "$PROGRAM" > out
+expect_line "Nothing was played: a line takes 20 actions at most."
+expect_line "First Light: 0 of 5 tasks done, in 1,999 moves (par 19)"

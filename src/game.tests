@@ -107,6 +107,11 @@ test "the help covers hints and lost breakfasts" {
   expect help().contains(each("hint, hint 3", "can't be finished", "can't tell"))
 }
 
+test "the help shows a line of several actions, with the real limit" {
+  expect help().contains("\n  ana take water, ana fill, ana put in\n")
+  expect help().contains("Up to {commands.max_actions} actions")
+}
+
 test "the help doesn't promise that any easing of the slope stops a slide" {
   var game = Game.new(1)
   expect game.play("ana take kettle, ana left, ana left").contains("12° left")

@@ -5,6 +5,9 @@ Commands begin with a climber, ana or ben:
   ana pass            hand it to the other climber
   ana fill            do the next task: fill, boil, stir, brew, eat or drink
 Climbers and directions can be cut to a letter, as in "a l" or "b put o".
+Up to 20 actions can share a line, with commas between. Each is one move:
+  ana take water, ana fill, ana put in
+The line stops at a refusal, or before a slide that no screen has warned of.
 
 Other commands:
   look                show the platform again

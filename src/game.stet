@@ -2,10 +2,11 @@
 import ./breakfasts { Breakfast }
 import ./commands { Count, Mistake, Unplayable }
 import ./layout { Thing }
-import ./morning { Action }
+import ./morning { Action, Morning }
 import ./narration
 import ./position { Position }
 import ./screen
+import ./slides { anything_slid }
 
 const help_text: Str = embed "help.txt"
 
@@ -52,7 +53,7 @@ pub fn Game.respond(edit self, line: Str) -> Text? {
   claim if commands.parse(line) returns command {
     match command {
       :act(action) => is_played(old self, self, action)
-      :act_in_turn(_) => @number == old @number
+      :act_in_turn(actions) => is_played_in_turn(old self, self, actions)
       :undo(count) => is_undone(old self, self, count)
       :restart => self == Game.new(old @number)
       :play(number) => is_chosen(old self, self, number)
@@ -104,10 +105,48 @@ spec fn is_played(before: Game, after: Game, action: Action) -> Bool {
   if before.now.morning.after(action) returns next {
     after.number == before.number
       and after.now.morning == next
+      and is_move(before.now, after.now, action, before.number)
       and after.past == before.past + [before.now]
   } else {
     after == before
   }
+}
+
+// This fixes the whole of the next position, with its hint, whether or not the move shares a line.
+spec fn is_move(before: Position, after: Position, action: Action, number: Number) -> Bool {
+  before.morning.try_action(action) is some(next)
+    and after == before.advance(next, breakfasts.all[number - 1])
+}
+
+// A line is played in order, up to the first action that's refused or would cause an unwarned
+// slide.
+spec fn is_played_in_turn(before: Game, after: Game, actions: [Action]) -> Bool {
+  made = after.past.size - before.past.size
+  has_made(before, after, actions, made)
+    and (made == actions.size or must_stop(after.now.morning, actions[made], made == 0))
+}
+
+// The first `made` actions are one move each, and nothing slid in any but the first of them.
+spec fn has_made(before: Game, after: Game, actions: [Action], made: Int) -> Bool {
+  start = before.past.size
+  0 <= made <= actions.size
+    and after.number == before.number
+    and after.past.size == start + made
+    and after.past[..start] == before.past
+    and position_at(after, start) == before.now
+    and every index in 0..made {
+      from = position_at(after, start + index)
+      to = position_at(after, start + index + 1)
+      is_move(from, to, actions[index], before.number)
+        and (index == 0 or not anything_slid(from.morning.layout, to.morning.layout))
+    }
+}
+
+spec fn position_at(game: Game, made: Int) -> Position { game.past.get(made) else game.now }
+
+spec fn must_stop(morning: Morning, action: Action, is_on_screen: Bool) -> Bool {
+  next = morning.try_action(action) else return true
+  not is_on_screen and anything_slid(morning.layout, next.layout)
 }
 
 spec fn is_undone(before: Game, after: Game, count: Count) -> Bool {
@@ -127,8 +166,12 @@ fn Game.act(edit self, action: Action) -> Text {
 
 // Plays the actions until one can't be, and shows just the position that's reached.
 fn Game.act_in_turn(edit self, actions: [Action]) -> Text {
+  claim is_played_in_turn(old self, self, actions)
+
   var accounts = ""
   for made, action in actions {
+    invariant has_made(old self, self, actions, made)
+
     account = @make_move(action, is_on_screen: made == 0) catch unplayed {
       stop = "{unplayed.reason}\nNot played: {actions[made..].map(commands.spell).join(", ")}"
       return if made == 0 { stop } else { "{accounts}{stop}\n\n{@view()}" }
@@ -145,14 +188,17 @@ data Unplayed { reason: Text }
 // Returns the move's account. Only a screen warns of slides, so nothing may slide from a position
 // that the player hasn't been shown.
 fn Game.make_move(edit self, action: Action, is_on_screen: Bool) -> Text {
+  claim fails == must_stop((old @now).morning, action, is_on_screen)
+  claim if fails { self == old self } else { is_played(old self, self, action) }
+
   told = narration.tell(@now.morning, action) catch refused {
     fail Unplayed { reason: "Refused: {refused.reason}." }
   }
 
-  slides = narration.slides_in(@now.morning.layout, told.morning.layout)
-  if not is_on_screen and not slides.is_empty() {
+  sliders = narration.slides_in(@now.morning.layout, told.morning.layout)
+  if not is_on_screen and not sliders.is_empty() {
     fail Unplayed {
-      reason: "Stopped to warn you: the next action would slide {slides.join(" and ")}.",
+      reason: "Stopped to warn you: the next action would slide {sliders.join(" and ")}.",
     }
   }
 

@@ -85,6 +85,15 @@ pub spec fn slid_as_warned(before: Layout, after: Layout, thing: Thing) -> Bool 
   threat(before, thing) is some(slide) and after.item(thing).place == :floor(slide.to)
 }
 
+// Something went from one square of the floor to another, which no climber does in one action.
+pub spec fn anything_slid(before: Layout, after: Layout) -> Bool {
+  any thing: Thing {
+    before.item(thing).place is :floor(from)
+      and after.item(thing).place is :floor(to)
+      and from != to
+  }
+}
+
 // The thing slid if its warning still stood once the things before it had settled, and else stayed.
 spec fn slid_in_turn(before: Layout, acted: Layout, settled: Layout, thing: Thing) -> Bool {
   at_its_turn = partway(acted, settled, Int(thing))

@@ -9,7 +9,7 @@ breakfasts.
     stet build
     tmp/main        # or tmp/main 3, to start with the third breakfast
 
-Type one command to a line. After `ana take water`, `ana fill` and `ben right`, you see:
+Type a command on each line. After `ana take water`, `ana fill` and `ben right`, you see:
 
     First Light: 1 of 5 tasks done, in 3 moves (par 19)
     ######################### the wall (in) ##########################
@@ -43,10 +43,28 @@ stop it. Now `ben out` would be too much for the kettle:
 | `ana left`, `right`, `in` or `out` | shuffle a square. Either climber can do any of these actions |
 | `ana take kettle`, `ana put left`, `ana pass` | handle a thing on one of the four squares around her |
 | `ana fill`, `boil`, `stir`, `brew`, `eat` or `drink` | do the next task |
+| `ana take water, ana fill, ana put in` | play up to 20 actions in turn |
 | `hint`, `hint 3` | see the next move, or several, of a way to finish from here |
 | `undo`, `undo 3`, `restart` | get out of trouble |
 | `list`, `play 2`, `next` | choose a breakfast |
 | `look`, `help`, `quit` | see the platform, see the rules, or stop |
+
+## Several actions on one line
+Commas separate the actions, and each is one move, so `undo` takes back just the last. You're told
+what each did, and then get one screen. If a line has more than 20 parts, or one that isn't an
+action, nothing is played.
+
+A line stops at a refused action, and the moves before it stand. Nothing slides unless a screen has
+warned of it, so a line also stops before any action but its first that would let something slide.
+Here's `ana take water, ana fill, ben right, ana put in, ana take kettle`:
+
+    Ana takes the water.
+    Ana fills the kettle, and doesn't lose a drop.
+    Ben shuffles right.
+    Stopped to warn you: the next action would slide the mug right.
+    Not played: ana put in, ana take kettle
+
+The screen follows, with its warning. To let the mug slide, type the rest again.
 
 ## Hints and warnings
 After each move, the game looks for a way to finish, and `hint` shows the one that it found:
@@ -64,6 +82,9 @@ runs out of positions, every screen says so:
 and `hint` says that it can't tell. Reaching that limit takes about 0.15 s. In 200,000 positions of
 random play it was never reached, and a move took 1 ms on average and 27 ms at most. To measure that
 again, run `slow/random_play.py tmp/main`.
+
+Each move on a line has its own search. The slowest line of 20 that was found, by steering for the
+slowest moves, took about 0.5 s. One whose searches all reached the limit would take about 3 s.
 
 ## What's proved
 - The tilt is the exact sum of weight times position, counting what's held and what's been eaten.
@@ -84,7 +105,10 @@ again, run `slow/random_play.py tmp/main`.
   action is one more move, `undo` goes back exactly as many as it's asked to, and `restart` goes
   back to the start. `play` and `next` begin just the breakfast that's asked for, or change nothing
   if there's no such one. Every command but `quit` gets a reply.
-- You count as stuck just if there's a task left and every action would be refused.
+- A line's actions are played in order, and each leaves the same platform, hint and moves to undo as
+  it would on a line of its own. Nothing slides in any but the first. The line stops early just at
+  an action that's refused, or at one after the first in which something would slide.
+ just if there's a task left and every action would be refused.
 - Every breakfast can be finished from its start. Each has a route, which is played through the
   real rules as the program is built.
 - When the game knows a way, that way finishes the breakfast and none of its moves is refused.
@@ -107,6 +131,8 @@ own tables. They're about calls that return, so they don't rule out a crash.
   The other refusals and the rest of the help are tested by example.
 - That in random sittings nothing changes unseen, and nothing slides unless the last screen warned
   of it.
+- That a line's reply tells each move, why it stopped and every action that wasn't played. On random
+  lines, it's compared with the replies to the same actions typed one to a line.
 - That the screen and `hint` print what the game knows: the way and its count, the warning, the
   number to undo, and that you're stuck.
 - That the game can nearly always tell. A search that always gave up would satisfy the proofs. How

@@ -84,42 +84,45 @@ random play it was never reached, and a move took 1 ms on average and 27 ms at m
 again, run `slow/random_play.py tmp/main`.
 
 Each move on a line has its own search. The slowest line of 20 that was found, by steering for the
-slowest moves, took about 0.5 s. One whose searches all reached the limit would take about 3 s.
+slowest moves, took about 0.85 s. One whose searches all reached the limit would take about 3 s.
 
 ## What's proved
 - The tilt is the exact sum of weight times position, counting what's held and what's been eaten.
-- An action is accepted just if it's in turn, nothing is in its way or out of reach, the floor is
-  level enough for it, and it would spill nothing. It then has exactly its own effect, followed by
-  any slides.
-- No accepted action leaves a thing tilted past the point where it spills, either before the slides
-  or after them. An action is refused as a spill just if it could otherwise be done and its own
-  outcome spills something. The refusal lists exactly the things that would spill there.
+- Until breakfast is over, an action is accepted exactly when it can be done and would spill nothing.
+  It can be done if nothing is in its way or out of reach, and the climbers' hands are full or free
+  as it needs. It then has exactly its own effect, followed by any slides.
+- A task also has to be the next one, done by the right climber with the right things at hand, and
+  the floor has to be within 2° for cooking or 5° for eating and drinking.
+- No accepted action tilts a thing past the point where it spills, either before the slides or after
+  them. An action is refused as a spill exactly when it could be done but would spill something. The
+  refusal lists all that would spill, and nothing else.
 - No square has two occupants, and nobody holds two things. Only the climber who acts moves, by a
   square at most. No weight appears or vanishes.
-- A thing is predicted to slide just if it's on the floor, the tilt is past its limit and the square
-  downhill is free. It slides just if that was predicted before the action, and still is when its
-  turn comes. Otherwise it only changes place if the climber who acts handles it within arm's reach.
-- A task only counts if it's the next one, is done by the right climber with the right things at
-  hand, and the floor is within 2° for cooking or 5° for eating and drinking.
+- A thing is predicted to slide exactly when it's on the floor, the tilt is past its limit and the
+  square downhill is free. Things slide one at a time. Each slides exactly when that same slide was
+  predicted before the action, and still is when its turn comes. Otherwise a thing only moves if the
+  climber who acts carries it, or handles it within arm's reach.
 - A refused action, a mistyped line, `look`, `hint`, `list` and `help` change nothing. An accepted
-  action is one more move, `undo` goes back exactly as many as it's asked to, and `restart` goes
-  back to the start. `play` and `next` begin just the breakfast that's asked for, or change nothing
-  if there's no such one. Every command but `quit` gets a reply.
+  action is one more move. Every command but `quit` gets a reply.
+- `undo` goes back exactly as many moves as it's asked to, or changes nothing if fewer were made.
+  `restart` goes back to the start. `play` and `next` begin the breakfast that's asked for, or change
+  nothing if there's no such one.
 - A line's actions are played in order, and each leaves the same platform, hint and moves to undo as
-  it would on a line of its own. Nothing slides in any but the first. The line stops early just at
-  an action that's refused, or at one after the first in which something would slide.
- just if there's a task left and every action would be refused.
+  it would on a line of its own. Only its first action can let anything slide. It stops early only at
+  an action that's refused, or at one after the first that would let something slide.
+- You count as stuck exactly when there's a task left and every action would be refused.
 - Every breakfast can be finished from its start. Each has a route, which is played through the
   real rules as the program is built.
 - When the game knows a way, that way finishes the breakfast and none of its moves is refused.
   Making its first move leaves the game knowing a shorter one.
 - When the game counts a breakfast as lost, no sequence of moves finishes it, however long.
-- When it knows no way, its count of moves to undo is the fewest that reach a position where it
+- When the game knows no way, its count of moves to undo is the fewest that reach a position where it
   knows one.
 
 The proofs begin once a line has been read as a command, and stop before anything is put into words
-or drawn. They take the weights, each thing's limits and what each task is done with from the game's
-own tables. They're about calls that return, so they don't rule out a crash.
+or drawn. So they cover what the game does and knows, but that you're told it is only tested. They
+take the weights, each thing's limits and what each task is done with from the game's own tables.
+They don't rule out a crash or a slow reply.
 
 ## What's only tested
 - The numbers in those tables. Every action is compared with a separate, plain model that has its
@@ -140,7 +143,8 @@ own tables. They're about calls that return, so they don't rule out a crash.
 - That hints from a start play par's route, and that a count is no worse than any four moves give by
   finishing or by joining that route. It's compared with a plain search on random walks.
 - That no line is wider than 80 columns, including those of `--help`.
-- Reading commands and the command line.
+- Reading commands and the command line, including turning down a line that has more than 20 parts,
+  or a part that isn't an action.
 
 ## What's checked as it's built or run
 - That a starting arrangement has no overlaps or spills is checked as the program is built.

@@ -1,9 +1,7 @@
 # Notes
 
 ## Open questions about the spec
-- Should a line of several actions play on through a slide? The ticket doesn't say, but no screen
-  comes between its actions to warn of one, so playing on would break rule 5. For now the line stops
-  there. That means par's route fits on one line only in the first breakfast.
+None.
 
 ## Rules that must always hold
 1. The tilt is exactly what the weights and their positions make it, counting what we're holding.
@@ -22,6 +20,8 @@
 10. The moves that a line makes leave the platform, the count of moves, the hint and `undo` just as
     if I'd typed those moves one to a line.
 11. Every action on a line is either played, in its order, or I'm told that it wasn't.
+12. I get the "Shorter" line exactly when an undo would cut the hint's count by 10 or more. After
+    the undo that it advises, `hint` gives the count that it promised.
 
 ## Other rules that a player would notice
 - There are five breakfasts, each with its own starting arrangement and list of tasks.
@@ -51,16 +51,20 @@
   whole way. Making that move makes the count smaller. From a breakfast's start, it's par's route.
 - The way needn't be the shortest. But if four moves or fewer would finish, the count is the fewest,
   and if four or fewer would reach par's route, it's at most those plus the rest of the route.
+- The "Shorter" line ends a hint that knows a way, with or without a number. It gives the smallest
+  count at any position that `undo` can reach, and the fewest undos that reach that count.
 - When a breakfast can't be finished, every screen and `hint` say so, and advise the fewest undos
   that reach a position where `hint` knows a way. If every action would be refused, the screen says
   that I'm stuck instead. No action is refused for losing the breakfast.
 - When the game can't tell, the screen adds nothing, and `hint` says so and advises the same undo.
   That may happen in at most 1 in 10,000 positions of random play.
-- No reply takes over a second, however long the game, and ordinary moves feel instant.
+- Each move on a line takes a second at most, and so does each other reply, however long the game.
+  Ordinary moves feel instant.
 - The same lines always get the same replies. A hint changes no later reply, and after `undo` the
   hint is what it was at that move.
 - Once a breakfast is finished, actions are refused. Any breakfast can be chosen at any time, and
-  nothing is saved.
+  nothing is saved. `next`, `play` and `restart` drop a breakfast without asking, and `undo` doesn't
+  bring it back.
 - No line is wider than 80 columns. A longer sentence or list of warnings goes on to the next line.
   The one exception is the complaint about an unknown option, which quotes it whole.
 - Capitals don't matter, `up` and `down` mean `in` and `out`, and an empty line is `look`.

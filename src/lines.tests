@@ -136,12 +136,28 @@ test "a line goes on if its next action stops the slide" {
   expect enter(edit sitting, "{opening}, ben left, ana put in").contains("in 5 moves")
 }
 
-test "a long list of what wasn't played is wrapped, and loses no action" {
+test "the longest list of what wasn't played is one line, and loses no action" {
   var sitting = Game.new(1)
   line = List.filled(20, "ben take kettle").join(", ")
-  rows = enter(edit sitting, line).lines()
-  expect rows.all(row => row.char_count() <= 80)
-  expect rows[1..].join(" ") == "Not played: {line}"
+  expect enter(edit sitting, line) == """
+    Refused: Ben can't reach the kettle. Arms reach one square, not diagonally.
+    Not played: {line}
+    """
+}
+
+test "typing back what wasn't played goes on from where the line stopped" {
+  last_17 = "ana take bag, ana put in, ana out, ana take water, ana in, ana right, ben out, "
+    + "ana fill, ana put right, ana take kettle, ben right, ana left, ana boil, ana right, "
+    + "ben left, ana stir, ana put left"
+  last_19 = "ana left, ben in, {last_17}"
+  var sitting = Game.new(4)
+  route = hinted_line(edit sitting, 20)
+  first = enter(edit sitting, route)
+  expect first.contains("\nNot played: {last_19}\n\n") and first.contains("in 1 move ")
+
+  second = enter(edit sitting, last_19)
+  expect second.contains("would slide the mug left.\nNot played: {last_17}\n\n")
+  expect second.contains("in 3 moves")
 }
 
 test "typing the hints together finishes each breakfast at par, and is never refused" {

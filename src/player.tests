@@ -82,7 +82,7 @@ test "what's printed keeps the rules, on random sittings from each step of each 
 
 // Types the actions one to a line, and returns the reply that they should get on a single line.
 fn one_to_a_line(edit sitting: Game, actions: [Text]) -> Text {
-  var told = List<Text>(), view = ""
+  var told = List<Text>(), not_played = "", view = ""
   for index, action in actions {
     var tried = copy sitting
     reply = tried.respond(action) else panic("the game ended")
@@ -100,19 +100,34 @@ fn one_to_a_line(edit sitting: Game, actions: [Text]) -> Text {
       continue
     }
 
-    told.push("Not played: {actions[index..].join(", ")}")
+    not_played = "\nNot played: {actions[index..].join(", ")}"
     break
   }
 
-  fit(told.join("\n")) + view
+  fit(told.join("\n")) + not_played + view
+}
+
+// The one row that gives what wasn't played reads back as every action after those that were told.
+fn check_rest_can_be_typed(reply: Str, actions: [Text]) {
+  rows = reply.cut_text("\n\n").0.lines()
+  stop = rows.find_where(row => row.starts_with("Refused") or row.starts_with("Stopped"))
+  made =
+    rows[..stop else rows.size].count(row => row.starts_with("Ana ") or row.starts_with("Ben "))
+  offered = rows.filter_map(row => commands.parse(try row.strip_prefix("Not played:")))
+  if made == actions.size {
+    expect offered == []
+  } else {
+    expect offered == [commands.parse(actions[made..].join(","))]
+  }
 }
 
 // Returns the reply.
 fn Player.enter_together(edit self, actions: [Text]) -> Text {
   var singly = copy @game
   reply = @game.respond(actions.join(",")) else panic("the game ended")
+  check_rest_can_be_typed(reply, actions)
   expect reply == one_to_a_line(edit singly, actions) and @game == singly
-  expect reply.lines().all(row => row.char_count() <= 80)
+  expect reply.lines().all(row => row.char_count() <= 80 or row.starts_with("Not played: "))
 
   // Each slide uses up one of the last screen's warnings.
   var warnings = copy @last_seen.would_slide

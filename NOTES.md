@@ -19,7 +19,8 @@ None.
 9. An undo that the game advises always lands where the breakfast can be finished.
 10. The moves that a line makes leave the platform, the count of moves, the hint and `undo` just as
     if I'd typed those moves one to a line.
-11. Every action on a line is either played, in its order, or I'm told that it wasn't.
+11. Every action on a line is either played, in its order, or I'm told that it wasn't. What follows
+    "Not played:" on its line is every action that wasn't, in order, in a form that I can type back.
 12. I get the "Shorter" line exactly when an undo would cut the hint's count by 10 or more. After
     the undo that it advises, `hint` gives the count that it promised.
 
@@ -66,5 +67,6 @@ None.
   nothing is saved. `next`, `play` and `restart` drop a breakfast without asking, and `undo` doesn't
   bring it back.
 - No line is wider than 80 columns. A longer sentence or list of warnings goes on to the next line.
-  The one exception is the complaint about an unknown option, which quotes it whole.
+  The two exceptions are "Not played:" with its whole list, and the complaint about an unknown
+  option, which quotes it whole.
 - Capitals don't matter, `up` and `down` mean `in` and `out`, and an empty line is `look`.

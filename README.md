@@ -64,7 +64,8 @@ Here's `ana take water, ana fill, ben right, ana put in, ana take kettle`:
     Stopped to warn you: the next action would slide the mug right.
     Not played: ana put in, ana take kettle
 
-The screen follows, with its warning. To let the mug slide, type the rest again.
+The screen follows, with its warning. To let the mug slide, type the rest again. What wasn't played
+is always on one line, however long, so you can paste it back.
 
 ## Hints and warnings
 After each move, the game looks for a way to finish, and `hint` shows the one that it found:
@@ -135,14 +136,15 @@ They don't rule out a crash or a slow reply.
 - That in random sittings nothing changes unseen, and nothing slides unless the last screen warned
   of it.
 - That a line's reply tells each move, why it stopped and every action that wasn't played. On random
-  lines, it's compared with the replies to the same actions typed one to a line.
+  lines, it's compared with the replies to the same actions typed one to a line, and what follows
+  "Not played:" is read back as a command.
 - That the screen and `hint` print what the game knows: the way and its count, the warning, the
   number to undo, and that you're stuck.
 - That the game can nearly always tell. A search that always gave up would satisfy the proofs. How
   often it does, and how long a reply takes, are measured by the script above.
 - That hints from a start play par's route, and that a count is no worse than any four moves give by
   finishing or by joining that route. It's compared with a plain search on random walks.
-- That no line is wider than 80 columns, including those of `--help`.
+- That no line is wider than 80 columns, including those of `--help`, apart from "Not played".
 - Reading commands and the command line, including turning down a line that has more than 20 parts,
   or a part that isn't an action.
 

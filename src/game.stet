@@ -173,7 +173,8 @@ fn Game.act_in_turn(edit self, actions: [Action]) -> Text {
     invariant has_made(old self, self, actions, made)
 
     account = @make_move(action, is_on_screen: made == 0) catch unplayed {
-      stop = "{unplayed.reason}\nNot played: {actions[made..].map(commands.spell).join(", ")}"
+      rest = actions[made..].map(commands.spell).join(", ")
+      stop = "{unplayed.reason}\n{screen.not_played}{rest}"
       return if made == 0 { stop } else { "{accounts}{stop}\n\n{@view()}" }
     }
 

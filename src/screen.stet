@@ -9,6 +9,9 @@ import ./slides
 const max_columns = 80
 const cell_width = 12
 
+// The player types back what follows this heading, so its line is never wrapped.
+pub const not_played = "Not played: "
+
 // The gauges go as far as the steadiest thing can tilt without spilling.
 const gauge_reach = 14
 
@@ -126,10 +129,11 @@ fn listed(heading: Str, items: [Text]) -> Text {
   full_lines + line
 }
 
-// Wraps each line that's too wide at its spaces. The others keep their spacing.
+// Wraps each line that's too wide at its spaces, unless it's the list of what wasn't played. The
+// others keep their spacing.
 pub fn fit(text: Str) -> Text {
   text.split('\n')
-    .map(line => if line.char_count() <= max_columns {
+    .map(line => if line.char_count() <= max_columns or line.starts_with(not_played) {
       "{line}"
     } else {
       wrapping.at_spaces(line, F64(max_columns), word => F64(word.char_count())).join("\n")

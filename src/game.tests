@@ -253,6 +253,32 @@ test "the reply to any action fits in 80 columns, wherever things are" {
   }
 }
 
+test "a refusal names no slide if the same things would spill without it" {
+  var game = Game.new(5)
+  expect game.play("ben out, ben out")
+    == "Refused: that would spill the water.\nThe tilt would be 2° right and 18° out."
+  expect game.play("play 4, ana out, ana out")
+    == "Refused: that would spill the water.\nThe tilt would be 1° left and 16° out."
+}
+
+test "a refusal names a slide that spills something, even if something else would spill anyway" {
+  var game = Game.new(5)
+  expect game.play("ben out, ana take bag") == """
+    Refused: that would spill the water.
+    The tilt would be 2° right and 15° out, once the kettle had slid.
+    """
+
+  _ = game.play("""
+    play 3, ben take kettle, ben in, ben put out, ben take water, ana take bag, ana left, ben fill,
+    ana put in, ana right
+    """)
+
+  expect game.play("ana right") == """
+    Refused: that would spill the water and the kettle.
+    The tilt would be 16° right and 4° in, once the oats had slid.
+    """
+}
+
 test "a long refusal is wrapped, and loses no word" {
   var game = Game.new(4)
   expect game.play("ana out, ana out") == """

@@ -14,7 +14,8 @@ data Piece { name: Text, x: Int, y: Int, holder: Text?, water: Int }
 // A task is its verb and the climber who has to do it, if there is one.
 data Model { pieces: List<Piece>, tasks: List<(Text, Text?)> }
 
-type Outcome = accepted(Model) | refused | spills(List<Text>)
+// A spill has what would spill, and the tilt that the player is told.
+type Outcome = accepted(Model) | refused | spills(List<Text>, (Int, Int))
 
 table weight_of(name: Str) -> Int {
   "ana"             => 6
@@ -123,8 +124,8 @@ fn Model.acted(self, line: Str) -> Model? {
 
 // Unlike the game, this looks for spills after every slide, and before the first.
 fn Model.outcome(self, line: Str) -> Outcome {
-  var next = @acted(line) else return :refused
-  var spilled = next.spilled()
+  acted = @acted(line) else return :refused
+  var next = copy acted, spilled = acted.spilled()
   for at in 0..@pieces.size {
     if @slide_of(at) is some(to) and next.slide_of(at) == to {
       next.pieces[at] = Piece { ..next.pieces[at], x: to.0, y: to.1 }
@@ -132,7 +133,9 @@ fn Model.outcome(self, line: Str) -> Outcome {
     }
   }
 
-  if spilled.is_empty() { :accepted(next) } else { :spills(spilled.sorted()) }
+  if spilled.is_empty() { return :accepted(next) }
+  needs_no_slide = spilled.all(name => acted.spilled().has(name))
+  :spills(spilled.sorted(), if needs_no_slide { acted.tilt() } else { next.tilt() })
 }
 
 fn model_of(morning: Morning) -> Model {
@@ -186,8 +189,11 @@ fn compare(morning: Morning) -> List<Morning> {
     expected = model.outcome(commands.spell(action))
     next = morning.after(action) catch refusal {
       match refusal {
-        Spill(spill) =>
-          expect expected == :spills(spill.things.map(thing => "{thing.name}").sorted())
+        Spill(spill) => {
+          names = spill.things.map(thing => "{thing.name}").sorted()
+          tilt = spill.layout.tilt()
+          expect expected == :spills(names, (tilt.right, tilt.out))
+        }
         else => expect expected == :refused
       }
 

@@ -3,7 +3,7 @@ import ./chores { Chore, Hindrance, Task, can_perform, is_at_hand, total_portion
 import ./layout { Climber, Layout, Thing, is_level, would_spill }
 import ./moves { Move, Obstacle, can_make, goes_a_square_at_most, is_handled }
 import ./platform { Direction }
-import ./slides { slid_as_warned }
+import ./slides { anything_slid, slid_as_warned }
 
 pub type Morning { pub readonly layout: Layout, pub readonly tasks_left: List<Task> }
   claim @layout.is_tidy()
@@ -40,12 +40,24 @@ pub fn Morning.after(self, action: Action) -> Morning {
   claim succeeds == (can_do(self, action) and not spills_anything(outcome(@layout, action)))
   claim if succeeds { result.layout == outcome(@layout, action) }
 
-  // If it can be done but would spill, the refusal has its outcome and all that spills there.
+  // If it can be done but would spill, the refusal has all that spills in its outcome.
   claim (fails Spill(_)) == (can_do(self, action) and spills_anything(outcome(@layout, action)))
-  claim if fails Spill(spill) { spill.layout == outcome(@layout, action) }
   claim if fails Spill(spill) {
-    not spill.things.is_empty()
-      and every thing: Thing { spill.things.has(thing) == would_spill(spill.layout, thing) }
+    not spill.things.is_empty() and spills_just(outcome(@layout, action), spill.things)
+  }
+
+  // It has the layout before the slides if they make no difference to that, and else the outcome.
+  claim if fails Spill(spill) {
+    if spills_just(after_deed(@layout, action), spill.things) {
+      spill.layout == after_deed(@layout, action)
+    } else {
+      spill.layout == outcome(@layout, action)
+    }
+  }
+
+  // Nobody is sent to stop a slide unless stopping the slides would save something.
+  claim if fails Spill(spill) and anything_slid(@layout, spill.layout) {
+    any thing in spill.things { not would_spill(after_deed(@layout, action), thing) }
   }
 
   // Nor does anything spill in the moment between the deed and the slides.
@@ -150,4 +162,8 @@ spec fn outcome(layout: Layout, action: Action) -> Layout fails Obstacle | Hindr
 
 spec fn spills_anything(layout: Layout) -> Bool {
   any thing: Thing { would_spill(layout, thing) }
+}
+
+spec fn spills_just(layout: Layout, things: [Thing]) -> Bool {
+  every thing: Thing { things.has(thing) == would_spill(layout, thing) }
 }

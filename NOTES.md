@@ -23,6 +23,7 @@ None.
     "Not played:" on its line is every action that wasn't, in order, in a form that I can type back.
 12. I get the "Shorter" line exactly when an undo would cut the hint's count by 10 or more. After
     the undo that it advises, `hint` gives the count that it promised.
+13. A refusal names slides only when something would spill that wouldn't have without them.
 
 ## Other rules that a player would notice
 - There are five breakfasts, each with its own starting arrangement and list of tasks.
@@ -41,6 +42,8 @@ None.
 - Things slide one at a time, in the order stove, water, kettle, oats, mug, bag, and each slide
   counts toward the tilt for the next.
 - A refused action isn't a move, and nothing slides after it.
+- A refusal names all that would spill once the slides were over. If all of that would spill before
+  any slide, it gives the tilt before them. Otherwise it gives the tilt after them, and names each.
 - Commas separate up to 20 actions on a line, and each is one move. If there are more parts than
   that, or else one that isn't an action, nothing is played and I'm told why.
 - A line stops at a refused action, but not for losing the breakfast. It also stops before any

@@ -38,6 +38,8 @@ stop it. Now `ben out` would be too much for the kettle:
     Refused: that would spill the kettle.
     The tilt would be 7° right and 9° out.
 
+A refusal only names slides if something would spill that wouldn't without them.
+
 | Type | To |
 |-|-|
 | `ana left`, `right`, `in` or `out` | shuffle a square. Either climber can do any of these actions |
@@ -97,6 +99,8 @@ slowest moves, took about 0.85 s. One whose searches all reached the limit would
 - No accepted action tilts a thing past the point where it spills, either before the slides or after
   them. An action is refused as a spill exactly when it could be done but would spill something. The
   refusal lists all that would spill, and nothing else.
+- If all of that would spill before any slide, the refusal is about the floor as it would be then,
+  with nothing slid. Otherwise it's about the floor after the slides.
 - No square has two occupants, and nobody holds two things. Only the climber who acts moves, by a
   square at most. No weight appears or vanishes.
 - A thing is predicted to slide exactly when it's on the floor, the tilt is past its limit and the

@@ -280,11 +280,11 @@ test "a refusal names a slide that spills something, even if something else woul
 }
 
 test "a long refusal is wrapped, and loses no word" {
-  var game = Game.new(4)
-  expect game.play("ana out, ana out") == """
+  var game = Game.new(5)
+  expect game.play("ben left, ana left, ben out") == """
     Refused: that would spill the water.
-    The tilt would be 1° left and 20° out, once the stove and the kettle and the mug
-    had slid.
+    The tilt would be 17° left and 10° out, once the stove and the kettle and the
+    oats had slid.
     """
 }
 

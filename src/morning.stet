@@ -21,7 +21,8 @@ const all_deeds = Direction.all.map(way => Deed.move(:shuffle(way)))
 
 const all_actions = Climber.all.flat_map(climber => all_deeds.map(deed => Action { climber, deed }))
 
-// The action would have led to this layout, in which these things spill.
+// These things would spill in this layout. It's the one before any slide if they'd all spill there,
+// and otherwise the one after the slides.
 pub data Spill { things: List<Thing>, layout: Layout }
 
 pub type OutOfTurn = finished | next_is(Task)
@@ -43,12 +44,14 @@ pub fn Morning.after(self, action: Action) -> Morning {
   // If it can be done but would spill, the refusal has all that spills in its outcome.
   claim (fails Spill(_)) == (can_do(self, action) and spills_anything(outcome(@layout, action)))
   claim if fails Spill(spill) {
-    not spill.things.is_empty() and spills_just(outcome(@layout, action), spill.things)
+    settled = outcome(@layout, action)
+    not spill.things.is_empty()
+      and every thing: Thing { spill.things.has(thing) == would_spill(settled, thing) }
   }
 
-  // It has the layout before the slides if they make no difference to that, and else the outcome.
+  // It has the layout before the slides if all of that spills there, and otherwise the outcome.
   claim if fails Spill(spill) {
-    if spills_just(after_deed(@layout, action), spill.things) {
+    if spills_all(after_deed(@layout, action), spill.things) {
       spill.layout == after_deed(@layout, action)
     } else {
       spill.layout == outcome(@layout, action)
@@ -98,7 +101,7 @@ pub fn Morning.after(self, action: Action) -> Morning {
   }
 
   layout = slides.settle(@layout, acted)
-  check_for_spills(layout)
+  check_for_spills(acted, layout)
   Morning { layout, tasks_left }
 }
 
@@ -127,15 +130,19 @@ pub fn Morning.try_action(self, action: Action) -> Morning? {
   @after(action) catch _ { none }
 }
 
-fn check_for_spills(layout: Layout) {
-  claim fails == any thing: Thing { would_spill(layout, thing) }
+fn check_for_spills(acted: Layout, settled: Layout) {
+  claim fails == any thing: Thing { would_spill(settled, thing) }
   claim if fails Spill(spill) {
-    spill.layout == layout
-      and every thing: Thing { spill.things.has(thing) == would_spill(layout, thing) }
+    spill.layout == (if spills_all(acted, spill.things) { acted } else { settled })
+      and every thing: Thing { spill.things.has(thing) == would_spill(settled, thing) }
   }
 
-  things = layout.spills()
-  if not things.is_empty() { fail Spill { things, layout } }
+  things = settled.spills()
+  if things.is_empty() { return }
+
+  // The first test only saves time, since a search meets many refusals in which nothing slides.
+  needs_slides = settled != acted and things.any(thing => not acted.spills().has(thing))
+  fail Spill { things, layout: if needs_slides { settled } else { acted } }
 }
 
 // It's the action's turn, and nothing is in its way or out of its reach.
@@ -164,6 +171,6 @@ spec fn spills_anything(layout: Layout) -> Bool {
   any thing: Thing { would_spill(layout, thing) }
 }
 
-spec fn spills_just(layout: Layout, things: [Thing]) -> Bool {
-  every thing: Thing { things.has(thing) == would_spill(layout, thing) }
+spec fn spills_all(layout: Layout, things: [Thing]) -> Bool {
+  every thing in things { would_spill(layout, thing) }
 }

@@ -283,8 +283,8 @@ test "a long refusal is wrapped, and loses no word" {
   var game = Game.new(5)
   expect game.play("ben left, ana left, ben out") == """
     Refused: that would spill the water.
-    The tilt would be 17° left and 10° out, once the stove and the kettle and the
-    oats had slid.
+    The tilt would be 17° left and 10° out, once the stove, the kettle and the oats
+    had slid.
     """
 }
 

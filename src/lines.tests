@@ -118,6 +118,16 @@ test "a line stops before a slide that no screen has warned of, and the action c
     .starts_with("Ben takes the bag.\nThe stove slid left!\nThe water slid left!\n")
 }
 
+test "a warning of three slides puts a comma after the first" {
+  var sitting = Game.new(4)
+  expect enter(edit sitting, "ana out, ana right").cut_text("\n\n").0 == """
+    Ana shuffles out.
+    Stopped to warn you: the next action would slide the stove out, the kettle out
+    and the mug out.
+    Not played: ana right
+    """
+}
+
 test "one warning doesn't cover a second slide of the same thing" {
   var sitting = Game.new(3)
   expect enter(edit sitting, "ben take kettle, ben in").cut_text("\n\n").0 == """

@@ -108,10 +108,14 @@ fn slides_between(before: Layout, after: Layout) -> List<(Thing, Text)> {
   })
 }
 
-// Reads a list such as "the oats and the mug".
+// Reads a list such as "the water, the oats and the mug", and accepts no other punctuation.
 fn read_things(text: Str) -> List<Thing> {
-  text.split_text(" and ")
-    .map(part => Thing.from_name(part.trim_prefix("the ")) else panic("not a thing"))
+  parts: List<Str> = match text.cut_text(" and ") {
+    (others, some(last)) => others.split_text(", ").list() + [last]
+    (only, none) => [only]
+  }
+
+  parts.map(part => Thing.from_name(part.trim_prefix("the ")) else panic("not a thing"))
 }
 
 fn check_spill_is_told(before: Layout, spill: Spill, reason: Str) {

@@ -92,7 +92,12 @@ fn one_to_a_line(edit sitting: Game, actions: [Text]) -> Text {
     } else if index > 0 and account.contains(" slid ") {
       slides =
         account.lines()[1..].map(row => row.lower_ascii().replace(" slid", "").replace("!", ""))
-      told.push("Stopped to warn you: the next action would slide {slides.join(" and ")}.")
+      var warning = "Stopped to warn you: the next action would slide {slides[0]}"
+      for at in 1..slides.size {
+        warning.add(if at + 1 < slides.size { ", {slides[at]}" } else { " and {slides[at]}" })
+      }
+
+      told.push("{warning}.")
     } else {
       told.push(account)
       view = "{reply[account.size..]}"

@@ -51,6 +51,8 @@ None.
   action. That isn't a refusal: the reply says what would slide, and the action can be typed again.
 - A line's reply tells each move, then why it stopped and what wasn't played, if it did stop. One
   screen follows if a move was made.
+- Where a refusal or a line's warning lists three things or more, it uses commas, with "and" alone
+  before the last.
 - When `hint` knows a way, it names the first move, or the first few for `hint 3`, and counts the
   whole way. Making that move makes the count smaller. From a breakfast's start, it's par's route.
 - The way needn't be the shortest. But if four moves or fewer would finish, the count is the fewest,

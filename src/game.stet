@@ -199,7 +199,7 @@ fn Game.make_move(edit self, action: Action, is_on_screen: Bool) -> Text {
   sliders = narration.slides_in(@now.morning.layout, told.morning.layout)
   if not is_on_screen and not sliders.is_empty() {
     fail Unplayed {
-      reason: "Stopped to warn you: the next action would slide {sliders.join(" and ")}.",
+      reason: "Stopped to warn you: the next action would slide {narration.list_text(sliders)}.",
     }
   }
 

@@ -106,15 +106,18 @@ fn explain_hindrance(layout: Layout, climber: Climber, hindrance: Hindrance) -> 
 }
 
 fn explain_spill(before: Layout, spill: Spill) -> Text {
-  spilled = spill.things.map(thing => "the {thing.name}").join(" and ")
   sliders = Thing.all.filter(thing => slid(before, spill.layout, thing) is not none)
-  cause = if sliders.is_empty() {
-    ""
-  } else {
-    ", once {sliders.map(thing => "the {thing.name}").join(" and ")} had slid"
-  }
+  cause = if sliders.is_empty() { "" } else { ", once {names_of(sliders)} had slid" }
+  "that would spill {names_of(spill.things)}.\nThe tilt would be {tilt_text(spill.layout)}{cause}"
+}
 
-  "that would spill {spilled}.\nThe tilt would be {tilt_text(spill.layout)}{cause}"
+fn names_of(things: [Thing]) -> Text { list_text(things.map(thing => "the {thing.name}")) }
+
+// Joins items as a sentence does, as in "the stove, the kettle and the mug".
+pub fn list_text(items: [Text]) -> Text {
+  if items.size < 3 { return items.join(" and ") }
+  last = items.size - 1
+  "{items[..last].join(", ")} and {items[last]}"
 }
 
 fn tilt_text(layout: Layout) -> Text {

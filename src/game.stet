@@ -4,11 +4,14 @@ import ./commands { Count, Mistake, Unplayable }
 import ./layout { Thing }
 import ./morning { Action, Morning }
 import ./narration
-import ./position { Position }
+import ./position { Position, Shortcut }
 import ./screen
 import ./slides { anything_slid }
 
 const help_text: Str = embed "help.txt"
+
+// A hint only points to an earlier way if it's at least this many moves shorter.
+const min_saving = 10
 
 // A breakfast's position in the list, from 1.
 pub type Number = Int where 1 <= it <= breakfasts.all.size
@@ -220,7 +223,7 @@ fn Game.undo(edit self, count: Count) -> Text {
 fn Game.hint(self, count: Count) -> Text {
   if @now.morning.is_finished() { return "There's nothing left to do but the washing up." }
   match @now.outlook {
-    :way(way) => way_on(way, count)
+    :way(way) => way_on(way, count) + @shorter_way()
     :lost => "There's no way on from here.\n{@way_back()}"
     :unknown => "I can't tell whether there's a way on from here.\n{@way_back()}"
   }
@@ -229,6 +232,17 @@ fn Game.hint(self, count: Count) -> Text {
 fn way_on(way: [Action], count: Count) -> Text {
   shown = way.first_items(count).map(commands.spell).join("\nThen: ")
   "Try: {shown}\nI know a way to finish from here in {moves(way.size)}."
+}
+
+fn Game.shorter_way(self) -> Text {
+  shortcut = @shortcut() else return ""
+  "\nShorter: undo {shortcut.undos}, and I know a way from there in {moves(shortcut.count)}."
+}
+
+// Returns none unless a way is known here, and undo can reach one that's much shorter.
+fn Game.shortcut(self) -> Shortcut? {
+  :way(way) = @now.outlook else return none
+  if way.size - @now.shortest.count >= min_saving { @now.shortest } else { none }
 }
 
 fn Game.way_back(self) -> Text {

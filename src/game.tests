@@ -200,6 +200,15 @@ test "where the game can't tell, only hint says so, and no undo is advised that 
   expect game.play("undo, hint") == unsure
 }
 
+test "the undo to a shorter way counts a move where the game couldn't tell" {
+  var game = Game.new(2)
+  _ = game.play("ana take kettle, ana in")
+  game.play_unsure("ben take mug")
+  expect game.play("hint").starts_with("I can't tell") and not game.play("hint").contains("Shorter")
+  expect game.play("ben out, hint")
+    .ends_with("\nShorter: undo 3, and I know a way from there in 18 moves.")
+}
+
 test "the screen says stuck just when every action is refused, and then hint knows no way" {
   var dead_ends = 0
   for morning in scattered_mornings() {

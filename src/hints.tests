@@ -19,9 +19,9 @@ fn play(edit sitting: Game, script: Str) -> Text {
 
 data Hint { move: Text, count: Int }
 
-// Returns none unless the hint knows a way.
+// Returns none unless the hint knows a way. Any "Shorter" line is left to `check_shorter`.
 fn read_hint(reply: Str) -> Hint? {
-  [first, last] = reply.lines() else return none
+  [first, last] = reply.cut_text("\nShorter: ").0.lines() else return none
   count = try last.strip_prefix("I know a way to finish from here in ")
   Hint { move: try first.strip_prefix("Try: "), count: try count.cut(' ').0.to_int() }
 }
@@ -89,6 +89,43 @@ test "a step off par's route costs no more than the step back" {
   expect follow_hints(edit sitting)[0].count <= 35
 }
 
+fn shorter(undos: Int, count: Int) -> Text {
+  "Shorter: undo {undos}, and I know a way from there in {count} moves."
+}
+
+test "a hint points to a much shorter way, which the undo then gives" {
+  var sitting = Game.new(2)
+  ending = """
+    I know a way to finish from here in 90 moves.
+    Shorter: undo 2, and I know a way from there in 18 moves.
+    """
+
+  expect play(edit sitting, "ana take kettle, ana in, ben take mug, hint")
+    == "Try: ben out\n{ending}"
+  expect play(edit sitting, "hint 2") == "Try: ben out\nThen: ben put left\n{ending}"
+  expect play(edit sitting, "undo 2, hint")
+    == "Try: ben right\nI know a way to finish from here in 18 moves."
+}
+
+test "of equally short ways, the one with the fewest undos is advised" {
+  var sitting = Game.new(2), counts = List<Int>()
+  for line in ["ana take kettle", "ana in", "ana out", "ana in", "ben take mug"] {
+    _ = play(edit sitting, line)
+    counts.push(known_hint(edit sitting).count)
+  }
+
+  expect counts == [18, 19, 18, 19, 90]
+  expect play(edit sitting, "hint").ends_with(shorter(2, 18))
+}
+
+test "a way that's 10 moves shorter is pointed to, and one that's 9 shorter isn't" {
+  var sitting = Game.new(1)
+  expect play(edit sitting, "ana take water, ben right, ben take kettle, hint")
+    .ends_with("from here in 28 moves.\n{shorter(2, 18)}")
+  expect play(edit sitting, "{each("restart", "undo 3")}, ana take stove, ben right, ben out, hint")
+    .ends_with("from here in 28 moves.")
+}
+
 fn warning(undos: Int) -> Text {
   "\n\nThis breakfast can't be finished from here. Type undo {undos} or restart."
 }
@@ -125,6 +162,25 @@ test "the advised undo clears the warning, and brings back the same hint" {
 // A moment of a sitting, as the test keeps track of it.
 data Visit { morning: Morning, reply: Text }
 
+// The last visit's hint has this count. It has to point to the latest of the smallest counts that
+// were shown, just if that's 10 or more below it.
+fn check_shorter(sitting: Game, visits: [Visit], count: Int) {
+  advice = visits[visits.size - 1].reply.lines()[2..].join("\n")
+  counts = visits.reversed().map(visit => read_hint(visit.reply)?.count)
+  least = counts.filter_map(shown => shown).min() else panic("no way")
+  if count - least < 10 {
+    expect advice == ""
+    return
+  }
+
+  undos = counts.find(least) else panic("no such count")
+  expect advice == shorter(undos, least)
+  var undoer = copy sitting
+  expect play(edit undoer, "hint 3").ends_with(advice)
+  _ = play(edit undoer, "undo {undos}")
+  expect known_hint(edit undoer).count == least
+}
+
 // Checks the screen and the hint of the last visit.
 fn check_visit(sitting: Game, visits: [Visit], stops: [Morning]) {
   here = visits[visits.size - 1]
@@ -137,6 +193,7 @@ fn check_visit(sitting: Game, visits: [Visit], stops: [Morning]) {
   view = play(edit follower, "look")
   if read_hint(here.reply) is some(hint) {
     expect not view.contains("restart")
+    check_shorter(sitting, visits, hint.count)
     if least_count(here.morning, stops) is some(least) { expect hint.count <= least }
     if not play(edit follower, hint.move).contains("Breakfast is over") {
       expect 1 <= known_hint(edit follower).count < hint.count

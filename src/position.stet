@@ -5,17 +5,26 @@ import ./morning { Action, Morning }
 import ./search { Outlook, is_true_of }
 import ./ways { leads_to }
 
+// After this many undos, the hint has this count.
+pub data Shortcut { undos: Size, count: Size }
+
 pub type Position {
   pub readonly morning: Morning,
   pub readonly outlook: Outlook,
   pub readonly moves_since_way: Size,  // how many moves to undo to reach a known way
+  pub readonly shortest: Shortcut,     // the nearest of the shortest ways known here or earlier
 }
   claim is_true_of(@outlook, @morning)
 
 pub fn Position.first(breakfast: Breakfast) -> Position {
   require breakfast.is_finished_by_route()
 
-  Position { morning: breakfast.start, outlook: :way(breakfast.route), moves_since_way: 0 }
+  Position {
+    morning: breakfast.start,
+    outlook: :way(breakfast.route),
+    moves_since_way: 0,
+    shortest: Shortcut { undos: 0, count: breakfast.route.size },
+  }
 }
 
 // Returns the position after the move that led to `next`.
@@ -29,7 +38,13 @@ pub fn Position.advance(
 
   outlook = @outlook_for(next, breakfast, limit)
   moves_since_way = if outlook is :way(_) { 0 } else { @moves_since_way + 1 }
-  Position { morning: next, outlook, moves_since_way }
+  shortest = if outlook is :way(way) and way.size <= @shortest.count {
+    Shortcut { undos: 0, count: way.size }
+  } else {
+    Shortcut { ..@shortest, undos: @shortest.undos + 1 }
+  }
+
+  Position { morning: next, outlook, moves_since_way, shortest }
 }
 
 fn Position.outlook_for(self, next: Morning, breakfast: Breakfast, limit: Int) -> Outlook {

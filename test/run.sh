@@ -53,6 +53,15 @@ expect_line "Took back 20,000 moves."
 expect_line "This breakfast can't be finished from here. Type undo 100000 or restart."
 grep -q "^I know a way to finish from here" out
 
+# A long sitting far from the shortest way. The number to undo has to be one that can be typed.
+{
+  printf 'ana take kettle\nana in\n'
+  awk 'BEGIN { for (i = 0; i < 1000; i++) print "ana put out\nana take kettle" }'
+  printf 'ben take mug\nhint\nundo 2002\nhint\n'
+} | "$PROGRAM" 2 | tail -n 40 > out
+expect_line "Shorter: undo 2002, and I know a way from there in 18 moves."
+expect_line "I know a way to finish from here in 18 moves."
+
 # A line of ten million commas, and then a hundred lines that each have the most actions.
 {
   head -c 10000000 /dev/zero | tr '\0' ,

@@ -20,6 +20,8 @@ pub type Number = Int where 1 <= it <= breakfasts.all.size
 pub type Game { number: Number, now: Position, past: List<Position> = [] }
   claim counts_back_to_a_way(@now, @past, @past.size)
   claim every made, earlier in @past { counts_back_to_a_way(earlier, @past, made) }
+  claim points_to_the_shortest(@now, @past, @past.size)
+  claim every made, earlier in @past { points_to_the_shortest(earlier, @past, made) }
 
 // From the position after `made` moves, the advised undo is the fewest that reaches a known way.
 spec fn counts_back_to_a_way(position: Position, past: [Position], made: Int) -> Bool {
@@ -28,6 +30,26 @@ spec fn counts_back_to_a_way(position: Position, past: [Position], made: Int) ->
   0 <= landing < made <= past.size
     and past[landing].outlook is :way(_)
     and every between in landing + 1..made { past[between].outlook is not :way(_) }
+}
+
+// The position after `made` moves points to the latest of the shortest ways known up to then.
+spec fn points_to_the_shortest(position: Position, past: [Position], made: Int) -> Bool {
+  count = position.shortest.count
+  landing = made - position.shortest.undos
+  0 <= landing <= made <= past.size
+    and has_count(if landing == made { position } else { past[landing] }, count)
+    and is_no_better(position, count, made > landing)
+    and every index in 0..made { is_no_better(past[index], count, index > landing) }
+}
+
+spec fn has_count(position: Position, count: Int) -> Bool {
+  position.outlook is :way(way) and way.size == count
+}
+
+// It knows no shorter way than the count, nor an equal one if it takes fewer undos to reach.
+spec fn is_no_better(position: Position, count: Int, is_nearer: Bool) -> Bool {
+  :way(way) = position.outlook else return true
+  if is_nearer { way.size > count } else { way.size >= count }
 }
 
 pub fn Game.new(number: Number) -> Game {
@@ -241,6 +263,19 @@ fn Game.shorter_way(self) -> Text {
 
 // Returns none unless a way is known here, and undo can reach one that's much shorter.
 fn Game.shortcut(self) -> Shortcut? {
+  claim (result is not none)
+    == (@now.outlook is :way(here) and any earlier in @past {
+      earlier.outlook is :way(there) and there.size <= here.size - 10
+    })
+
+  // The undo is allowed, it gives the count that's promised, and no other undo does better.
+  claim if result is some(shortcut) {
+    landing = @past.size - shortcut.undos
+    0 <= landing < @past.size
+      and has_count(@past[landing], shortcut.count)
+      and every made, earlier in @past { is_no_better(earlier, shortcut.count, made > landing) }
+  }
+
   :way(way) = @now.outlook else return none
   if way.size - @now.shortest.count >= min_saving { @now.shortest } else { none }
 }

@@ -51,6 +51,9 @@ A refusal only names slides if something would spill that wouldn't without them.
 | `list`, `play 2`, `next` | choose a breakfast |
 | `look`, `help`, `quit` | see the platform, see the rules, or stop |
 
+`next`, `play` and `restart` drop the breakfast in progress without asking, and `undo` doesn't bring
+it back.
+
 ## Several actions on one line
 Commas separate the actions, and each is one move, so `undo` takes back just the last. You're told
 what each did, and then get one screen. If a line has more than 20 parts, or one that isn't an
@@ -76,8 +79,13 @@ After each move, the game looks for a way to finish, and `hint` shows the one th
     I know a way to finish from here in 19 moves.
 
 It tries every sequence of up to four moves, in case one finishes or joins par's route. Failing
-that, it searches the most promising positions first, so its way may be far from the shortest. If it
-runs out of positions, every screen says so:
+that, it searches the most promising positions first, so its way may be far from the shortest. If
+`undo` can reach a position whose count is at least 10 less, the hint ends with the smallest such
+count, and the fewest undos that reach it:
+
+    Shorter: undo 2, and I know a way from there in 18 moves.
+
+If the search runs out of positions, every screen says so:
 
     This breakfast can't be finished from here. Type undo 2 or restart.
 
@@ -86,8 +94,9 @@ and `hint` says that it can't tell. Reaching that limit takes about 0.15 s. In 2
 random play it was never reached, and a move took 1 ms on average and 27 ms at most. To measure that
 again, run `slow/random_play.py tmp/main`.
 
-Each move on a line has its own search. The slowest line of 20 that was found, by steering for the
-slowest moves, took about 0.85 s. One whose searches all reached the limit would take about 3 s.
+The limit of one second is for each move on a line, since each has its own search, and for each
+other reply. The slowest line of 20 that was found, by steering for the slowest moves, took about
+0.9 s in all. One whose searches all reached their limit would take about 3 s.
 
 ## What's proved
 - The tilt is the exact sum of weight times position, counting what's held and what's been eaten.
@@ -123,6 +132,9 @@ slowest moves, took about 0.85 s. One whose searches all reached the limit would
 - When the game counts a breakfast as lost, no sequence of moves finishes it, however long.
 - When the game knows no way, its count of moves to undo is the fewest that reach a position where it
   knows one.
+- When it knows a way, it has a shorter one to offer exactly when an undo would cut the count by 10
+  or more. The undo that it offers lands on the count that it promises. No undo reaches a smaller
+  count, and fewer undos don't reach the same one.
 
 The proofs begin once a line has been read as a command, and stop before anything is put into words
 or drawn. So they cover what the game does and knows, but that you're told it is only tested. They
@@ -143,7 +155,7 @@ They don't rule out a crash or a slow reply.
   lines, it's compared with the replies to the same actions typed one to a line, and what follows
   "Not played:" is read back as a command.
 - That the screen and `hint` print what the game knows: the way and its count, the warning, the
-  number to undo, and that you're stuck.
+  number to undo, the "Shorter" line, and that you're stuck.
 - That the game can nearly always tell. A search that always gave up would satisfy the proofs. How
   often it does, and how long a reply takes, are measured by the script above.
 - That hints from a start play par's route, and that a count is no worse than any four moves give by

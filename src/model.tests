@@ -191,7 +191,7 @@ fn compare(morning: Morning) -> List<Morning> {
       match refusal {
         Spill(spill) => {
           names = spill.things.map(thing => "{thing.name}").sorted()
-          tilt = spill.layout.tilt()
+          tilt = spill.blamed().tilt()
           expect expected == :spills(names, (tilt.right, tilt.out))
         }
         else => expect expected == :refused

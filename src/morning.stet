@@ -21,9 +21,15 @@ const all_deeds = Direction.all.map(way => Deed.move(:shuffle(way)))
 
 const all_actions = Climber.all.flat_map(climber => all_deeds.map(deed => Action { climber, deed }))
 
-// These things would spill in this layout. It's the one before any slide if they'd all spill there,
-// and otherwise the one after the slides.
-pub data Spill { things: List<Thing>, layout: Layout }
+// The action would have led to `acted`, and its slides to `settled`, in which these things spill.
+pub data Spill { things: List<Thing>, acted: Layout, settled: Layout }
+
+// Returns the layout to tell the player of. It isn't a field, since working it out for every spill
+// that a search meets would slow each move.
+pub fn Spill.blamed(self) -> Layout {
+  spilled_anyway = @acted.spills()
+  if @things.all(thing => spilled_anyway.has(thing)) { @acted } else { @settled }
+}
 
 pub type OutOfTurn = finished | next_is(Task)
 
@@ -49,17 +55,17 @@ pub fn Morning.after(self, action: Action) -> Morning {
       and every thing: Thing { spill.things.has(thing) == would_spill(settled, thing) }
   }
 
-  // It has the layout before the slides if all of that spills there, and otherwise the outcome.
+  // It blames the layout before the slides if all of that spills there, and otherwise the outcome.
   claim if fails Spill(spill) {
     if spills_all(after_deed(@layout, action), spill.things) {
-      spill.layout == after_deed(@layout, action)
+      spill.blamed() == after_deed(@layout, action)
     } else {
-      spill.layout == outcome(@layout, action)
+      spill.blamed() == outcome(@layout, action)
     }
   }
 
   // Nobody is sent to stop a slide unless stopping the slides would save something.
-  claim if fails Spill(spill) and anything_slid(@layout, spill.layout) {
+  claim if fails Spill(spill) and anything_slid(@layout, spill.blamed()) {
     any thing in spill.things { not would_spill(after_deed(@layout, action), thing) }
   }
 
@@ -133,16 +139,13 @@ pub fn Morning.try_action(self, action: Action) -> Morning? {
 fn check_for_spills(acted: Layout, settled: Layout) {
   claim fails == any thing: Thing { would_spill(settled, thing) }
   claim if fails Spill(spill) {
-    spill.layout == (if spills_all(acted, spill.things) { acted } else { settled })
+    spill.acted == acted
+      and spill.settled == settled
       and every thing: Thing { spill.things.has(thing) == would_spill(settled, thing) }
   }
 
   things = settled.spills()
-  if things.is_empty() { return }
-
-  // The first test only saves time, since a search meets many refusals in which nothing slides.
-  needs_slides = settled != acted and things.any(thing => not acted.spills().has(thing))
-  fail Spill { things, layout: if needs_slides { settled } else { acted } }
+  if not things.is_empty() { fail Spill { things, acted, settled } }
 }
 
 // It's the action's turn, and nothing is in its way or out of its reach.

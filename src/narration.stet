@@ -106,9 +106,10 @@ fn explain_hindrance(layout: Layout, climber: Climber, hindrance: Hindrance) -> 
 }
 
 fn explain_spill(before: Layout, spill: Spill) -> Text {
-  sliders = Thing.all.filter(thing => slid(before, spill.layout, thing) is not none)
+  blamed = spill.blamed()
+  sliders = Thing.all.filter(thing => slid(before, blamed, thing) is not none)
   cause = if sliders.is_empty() { "" } else { ", once {names_of(sliders)} had slid" }
-  "that would spill {names_of(spill.things)}.\nThe tilt would be {tilt_text(spill.layout)}{cause}"
+  "that would spill {names_of(spill.things)}.\nThe tilt would be {tilt_text(blamed)}{cause}"
 }
 
 fn names_of(things: [Thing]) -> Text { list_text(things.map(thing => "the {thing.name}")) }

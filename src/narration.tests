@@ -122,10 +122,10 @@ fn check_spill_is_told(before: Layout, spill: Spill, reason: Str) {
   (things, rest) = reason.trim_prefix("that would spill ").cut_text(".\nThe tilt would be ")
   expect read_things(things) == spill.things
   (degrees, cause) = (rest else "").cut_text(", once ")
-  tilt = spill.layout.tilt()
+  tilt = spill.blamed().tilt()
   expect read_tilt(degrees) == (tilt.right, tilt.out)
   sliders = cause.map(text => read_things(text.trim_suffix(" had slid"))) else []
-  expect sliders == slides_between(before, spill.layout).map(((thing, _)) => thing)
+  expect sliders == slides_between(before, spill.blamed()).map(((thing, _)) => thing)
 }
 
 test "a refusal names just what would spill, at what tilt and after which slides" {

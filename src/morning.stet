@@ -106,6 +106,7 @@ pub fn Morning.after(self, action: Action) -> Morning {
     }
   }
 
+  prove acted.is_tidy()  // The slides only keep a layout tidy if it already is.
   layout = slides.settle(@layout, acted)
   check_for_spills(acted, layout)
   Morning { layout, tasks_left }

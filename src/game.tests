@@ -154,6 +154,65 @@ test "restart, play and next each begin a breakfast afresh" {
   expect game == Game.new(5)
 }
 
+test "the list has each breakfast's number, title and par" {
+  var game = Game.new(1)
+  expect game.play("list") == """
+    Type play and a number:
+      1. First Light (par 19)
+      2. Tea for Two (par 19)
+      3. A Windy Night (par 20)
+      4. The Far Corners (par 26)
+      5. Summit Day (par 34)
+    """
+}
+
+test "each task of the last breakfast is told, and its ending can be undone" {
+  var game = Game.new(5), task_replies = List<Text>()
+  while not game.now.morning.is_finished() {
+    tasks_left = game.now.morning.tasks_left.size
+    hint = game.play("hint")
+    reply = game.play(hint.lines()[0].trim_prefix("Try: "))
+    if game.now.morning.tasks_left.size < tasks_left { task_replies.push(reply) }
+  }
+
+  expect task_replies.map(reply => "{reply.lines()[0]}") == [
+    "Ben fills the kettle, and doesn't lose a drop.",
+    "Ben holds the kettle over the flame until it sings.",
+    "Ben pours the kettle into the mug, and the steam smells of tea.",
+    "Ana drinks, and can feel all ten fingers again.",
+    "Ana fills the kettle, and doesn't lose a drop.",
+    "Ben holds the kettle over the flame until it sings.",
+    "Ben pours the kettle over the oats, and stirs with a tent peg.",
+    "Ben eats, boots dangling over the clouds.",
+  ]
+
+  expect task_replies[7].ends_with(
+    "\nAna and Ben fold the platform, and climb the last pitch into the sun."
+  )
+  expect game.play("next") == "This is the last breakfast."
+  expect game.play("undo, hint") == "Try: ben eat\nI know a way to finish from here in 1 move."
+}
+
+test "a mistake gets just its advice" {
+  (line, advice) = each(
+    ("fill", "Say who does it first: ana or ben."),
+    ("ana dance", "A climber can go left, right, in or out, or take, put, pass or do a task."),
+    ("ana take the water", "Say what to take: stove, water, kettle, oats, mug or bag."),
+    ("ben put mug", "Say just where to put it: left, right, in or out."),
+    ("ana pass ben", "That needs just two words, as in: ana pass, ana fill or ana left."),
+    ("undo 0", "Type undo by itself, or with a number of moves, as in: undo 3."),
+  )
+  var game = Game.new(1)
+  expect game.play(line) == advice
+}
+
+test "a climber who is in the way is named" {
+  var game = Game.new(1)
+  _ = game.play("ana take kettle, ana left, ana left")
+  expect game.play("ana left") == "Refused: Ben would be in the way."
+  expect game.play("ben right") == "Refused: Ana would be in the way."
+}
+
 test "play begins the breakfast that it names, from any other" {
   var game = Game.new(each(1..=5))
   number = each(1..=5)

@@ -170,6 +170,21 @@ test "typing back what wasn't played goes on from where the line stopped" {
   expect second.contains("in 3 moves")
 }
 
+test "the undo to a shorter way can land in the middle of a line" {
+  var sitting = Game.new(2)
+  _ = enter(edit sitting, "ana take kettle, ana in")
+  _ = enter(edit sitting, "ben take mug, ben out")
+  expect enter(edit sitting, "hint") == """
+    Try: ben put left
+    I know a way to finish from here in 89 moves.
+    Shorter: undo 3, and I know a way from there in 18 moves.
+    """
+
+  expect enter(edit sitting, "undo 3").contains("in 1 move ")
+  expect enter(edit sitting, "hint")
+    == "Try: ben right\nI know a way to finish from here in 18 moves."
+}
+
 test "typing the hints together finishes each breakfast at par, and is never refused" {
   var sitting = Game.new(each(1..=5))
   while not look(edit sitting).contains("Breakfast is over") {

@@ -10,6 +10,29 @@ test "the game ends at quit, or at the end of the input" with scenarios {
   })
 }
 
+test "the program begins with the welcome, the breakfast's tasks and the screen" with scenarios {
+  var sitting = Game.new(2)
+  view = sitting.respond("look") else panic("the game ended")
+  with_game(() => {
+    expect run_command("2").stdout == """
+      BREAKFAST ON THE CLIFF
+      Ana and Ben wake on a platform that hangs from one point, far up a wall.
+      Type things like "ana left", "ben take stove", "ben put out" or "ben pass".
+      Type help for the rest.
+
+      Breakfast 2 of 5: Tea for Two
+      It's too cold for anything but tea, and there's one mug, which spills easily.
+        1. Fill the kettle
+        2. Boil the kettle
+        3. Brew the tea
+        4. Ben drinks
+        5. Ana drinks
+
+      {view}\n\n
+      """
+  })
+}
+
 test "each line is answered before the next is typed" with scenarios {
   with_game(() => {
     process = start_command("3")

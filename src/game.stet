@@ -1,14 +1,14 @@
 // One sitting at the game: it takes the player's lines, and returns what to print.
 import ./breakfasts { Breakfast }
 import ./commands { Count, Mistake, Unplayable }
-import ./layout { Thing }
+import ./help { help }
+import ./introductions
 import ./morning { Action, Morning }
 import ./narration
 import ./position { Position, Shortcut }
+import ./progress { move_count_text }
 import ./screen
 import ./slides { anything_slid }
-
-const help_text: Str = embed "help.txt"
 
 // A hint only points to an earlier way if it's at least this many moves shorter.
 const min_saving = 10
@@ -17,7 +17,11 @@ const min_saving = 10
 pub type Number = Int where 1 <= it <= breakfasts.all.size
 
 // `past` has the position before each move so far, oldest first.
-pub type Game { number: Number, now: Position, past: List<Position> = [] }
+pub type Game {
+  pub readonly number: Number,
+  pub readonly now: Position,
+  pub readonly past: List<Position> = [],
+}
   claim counts_back_to_a_way(@now, @past, @past.size)
   claim every made, earlier in @past { counts_back_to_a_way(earlier, @past, made) }
   claim points_to_the_shortest(@now, @past, @past.size)
@@ -60,18 +64,7 @@ pub fn Game.new(number: Number) -> Game {
   Game { number, now: Position.first(breakfasts.all[number - 1]) }
 }
 
-fn Game.breakfast(self) -> read Breakfast { breakfasts.all[@number - 1] }
-
-pub fn Game.welcome(self) -> Text {
-  """
-    BREAKFAST ON THE CLIFF
-    Ana and Ben wake on a platform that hangs from one point, far up a wall.
-    Type things like "ana left", "ben take stove", "ben put out" or "ben pass".
-    Type help for the rest.
-
-    {@introduction()}
-    """
-}
+pub fn Game.breakfast(self) -> read Breakfast { breakfasts.all[@number - 1] }
 
 // Returns the reply, or none if the player has quit.
 pub fn Game.respond(edit self, line: Str) -> Text? {
@@ -113,11 +106,11 @@ fn Game.reply_to(edit self, line: Str) -> Text? {
   match command {
     :act(action) => @act(action)
     :act_in_turn(actions) => @act_in_turn(actions)
-    :look => @view()
+    :look => progress.view(self)
     :undo(count) => @undo(count)
     :hint(count) => @hint(count)
     :restart => @begin(@number)
-    :list => breakfast_list()
+    :list => introductions.breakfast_list()
     :play(number) => @begin(Number.of(number) else return "{Mistake.no_breakfast.advice}")
     :next => @begin(Number.of(@number + 1) else return "This is the last breakfast.")
     :help => help()
@@ -186,7 +179,7 @@ spec fn is_chosen(before: Game, after: Game, number: Int) -> Bool {
 
 fn Game.act(edit self, action: Action) -> Text {
   account = @make_move(action, is_on_screen: true) catch unplayed { return unplayed.reason }
-  "{account}\n\n{@view()}"
+  "{account}\n\n{progress.view(self)}"
 }
 
 // Plays the actions until one can't be, and shows just the position that's reached.
@@ -200,13 +193,13 @@ fn Game.act_in_turn(edit self, actions: [Action]) -> Text {
     account = @make_move(action, is_on_screen: made == 0) catch unplayed {
       rest = actions[made..].map(commands.spell).join(", ")
       stop = "{unplayed.reason}\n{screen.not_played}{rest}"
-      return if made == 0 { stop } else { "{accounts}{stop}\n\n{@view()}" }
+      return if made == 0 { stop } else { "{accounts}{stop}\n\n{progress.view(self)}" }
     }
 
     accounts.add("{account}\n")
   }
 
-  "{accounts}\n{@view()}"
+  "{accounts}\n{progress.view(self)}"
 }
 
 data Unplayed { reason: Text }
@@ -235,11 +228,11 @@ fn Game.make_move(edit self, action: Action, is_on_screen: Bool) -> Text {
 
 fn Game.undo(edit self, count: Count) -> Text {
   if @past.is_empty() { return "There's nothing to undo." }
-  if count > @past.size { return "You've only made {moves(@past.size)}." }
+  if count > @past.size { return "You've only made {move_count_text(@past.size)}." }
   kept = @past.size - count
   @now = @past[kept]
   @past.truncate(kept)
-  "Took back {moves(count)}.\n\n{@view()}"
+  "Took back {move_count_text(count)}.\n\n{progress.view(self)}"
 }
 
 fn Game.hint(self, count: Count) -> Text {
@@ -253,12 +246,12 @@ fn Game.hint(self, count: Count) -> Text {
 
 fn way_on(way: [Action], count: Count) -> Text {
   shown = way.first_items(count).map(commands.spell).join("\nThen: ")
-  "Try: {shown}\nI know a way to finish from here in {moves(way.size)}."
+  "Try: {shown}\nI know a way to finish from here in {move_count_text(way.size)}."
 }
 
 fn Game.shorter_way(self) -> Text {
   shortcut = @shortcut() else return ""
-  "\nShorter: undo {shortcut.undos}, and I know a way from there in {moves(shortcut.count)}."
+  "\nShorter: undo {shortcut.undos}, and I know a way from there in {move_count_text(shortcut.count)}."
 }
 
 // Returns none unless a way is known here, and undo can reach one that's much shorter.
@@ -288,77 +281,5 @@ fn Game.way_back(self) -> Text {
 
 fn Game.begin(edit self, number: Number) -> Text {
   self = Game.new(number)
-  @introduction()
-}
-
-fn Game.introduction(self) -> Text {
-  breakfast = @breakfast()
-  var text = "Breakfast {@number} of {breakfasts.all.size}: {breakfast.title}\n{breakfast.story}\n"
-  for index, task in breakfast.start.tasks_left {
-    text.add("  {index + 1}. {screen.task_title(task)}\n")
-  }
-
-  "{text}\n{@view()}"
-}
-
-fn Game.view(self) -> Text {
-  breakfast = @breakfast()
-  task_count = breakfast.start.tasks_left.size
-  tasks_done = task_count - @now.morning.tasks_left.size
-  progress = "{tasks_done} of {task_count} tasks done, in {moves(@past.size)}"
-  drawing =
-    "{breakfast.title}: {progress} (par {breakfast.route.size})\n{screen.draw(@now.morning)}"
-  if @now.morning.is_finished() {
-    "{drawing}\n\n{@ending()}"
-  } else if @now.outlook is :lost {
-    "{drawing}\n\n{@warning()}"
-  } else {
-    drawing
-  }
-}
-
-fn Game.warning(self) -> Text {
-  trouble = if @now.morning.is_stuck() {
-    "You're stuck: every action would be refused."
-  } else {
-    "This breakfast can't be finished from here."
-  }
-
-  "{trouble} Type undo {@now.moves_since_way} or restart."
-}
-
-fn Game.ending(self) -> Text {
-  par = @breakfast().route.size
-  verdict = if @past.size < par {
-    "That beats par!"
-  } else if @past.size == par {
-    "That's par."
-  } else {
-    "It can be done in {par}."
-  }
-
-  onward = if @number < breakfasts.all.size {
-    "Type next for tomorrow's breakfast."
-  } else {
-    "Ana and Ben fold the platform, and climb the last pitch into the sun."
-  }
-
-  "Breakfast is over in {moves(@past.size)}, and nothing was spilled. {verdict}\n{onward}"
-}
-
-fn moves(count: Int) -> Text { count.with_noun("move", "moves") }
-
-fn breakfast_list() -> Text {
-  var text = "Type play and a number:"
-  for index, breakfast in breakfasts.all {
-    text.add("\n  {index + 1}. {breakfast.title} (par {breakfast.route.size})")
-  }
-
-  text
-}
-
-fn help() -> Text {
-  limits = Thing.all.map(thing => "{thing.name} {thing.slides_past}°").join(", ")
-  spills = Thing.all.filter_map(thing => "{thing.name} {try thing.spills_past}°").join(", ")
-  "{help_text}  Slides past: {limits}\n  Spills past: {spills}, unless it's dry"
+  introductions.introduction(self)
 }

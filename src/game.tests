@@ -1,4 +1,5 @@
 import ./chores { Task, cooking_limit, eating_limit }
+import ./layout { Thing }
 import ./morning { Morning }
 import ./picture
 import ./reader { read_screen }
@@ -53,7 +54,7 @@ test "a way that's a move shorter than the route beats par" {
   var game = Game.new(1)
   _ = game.follow_route()
   _ = game.past.pop()
-  expect game.ending().contains("over in 18 moves, and nothing was spilled. That beats par!")
+  expect progress.view(game).contains("over in 18 moves, and nothing was spilled. That beats par!")
 }
 
 test "par can really be beaten in the last two breakfasts" {
@@ -83,7 +84,7 @@ test "only the last breakfast ends without offering the next" {
 }
 
 test "a breakfast begins with its tasks, in order" {
-  expect Game.new(1).introduction().contains("""
+  expect introductions.introduction(Game.new(1)).contains("""
     ?
       1. Fill the kettle
       2. Boil the kettle
@@ -305,7 +306,7 @@ fn too_wide(text: Str) -> List<Str> { text.lines().filter(line => line.char_coun
 
 test "each route fits in 80 columns, as do the welcome and the help" {
   var game = Game.new(each(1..=breakfasts.all.size))
-  var text = "{game.welcome()}\n{help()}"
+  var text = "{introductions.welcome(game)}\n{help()}"
   for action in copy game.breakfast().route { text.add("\n{game.play(commands.spell(action))}") }
   expect too_wide(text) == []
 }

@@ -2,6 +2,7 @@
 import cli
 import io
 import ./game { Game }
+import ./introductions { welcome }
 
 // A balance puzzle about breakfast on a hanging platform. Type help in the game.
 data Options {
@@ -13,7 +14,7 @@ Options is cli.Cli { breakfast as "BREAKFAST" }
 fn main() -> u8 {
   options = cli.read<Options>("breakfast") catch e { return cli.report(e) }
   var sitting = Game.new(options.breakfast), input = io.stdin()
-  Console.print("{sitting.welcome()}\n")
+  Console.print("{welcome(sitting)}\n")
   loop {
     read_line = input.read_line() catch e { return io.report(1, "breakfast: {e}") }
     line = read_line else return 0

@@ -4,6 +4,7 @@ import random
 import ./breakfasts
 import ./commands
 import ./game { Game }
+import ./introductions { welcome }
 import ./morning { Morning }
 import ./reader { Reading, read_screen }
 import ./samples { every_action, stops_of }
@@ -15,7 +16,7 @@ const other_lines = ["undo", "undo 3", "hint", "look", "list", "help", "dance", 
 
 fn Player.new(number: game.Number) -> Player {
   sitting = Game.new(number)
-  Player { game: sitting, last_seen: read_screen(sitting.welcome()) else panic("no screen") }
+  Player { game: sitting, last_seen: read_screen(welcome(sitting)) else panic("no screen") }
 }
 
 fn Player.enter(edit self, line: Str) {

@@ -2,16 +2,14 @@
 import ./breakfasts { Breakfast }
 import ./commands { Count, Mistake, Unplayable }
 import ./help { help }
+import ./hints
 import ./introductions
 import ./morning { Action, Morning }
 import ./narration
-import ./position { Position, Shortcut }
+import ./position { Position, counts_back_to_a_way, points_to_the_shortest }
 import ./progress { move_count_text }
 import ./screen
 import ./slides { anything_slid }
-
-// A hint only points to an earlier way if it's at least this many moves shorter.
-const min_saving = 10
 
 // A breakfast's position in the list, from 1.
 pub type Number = Int where 1 <= it <= breakfasts.all.size
@@ -26,35 +24,6 @@ pub type Game {
   claim every made, earlier in @past { counts_back_to_a_way(earlier, @past, made) }
   claim points_to_the_shortest(@now, @past, @past.size)
   claim every made, earlier in @past { points_to_the_shortest(earlier, @past, made) }
-
-// From the position after `made` moves, the advised undo is the fewest that reaches a known way.
-spec fn counts_back_to_a_way(position: Position, past: [Position], made: Int) -> Bool {
-  if position.outlook is :way(_) { return position.moves_since_way == 0 }
-  landing = made - position.moves_since_way
-  0 <= landing < made <= past.size
-    and past[landing].outlook is :way(_)
-    and every between in landing + 1..made { past[between].outlook is not :way(_) }
-}
-
-// The position after `made` moves points to the latest of the shortest ways known up to then.
-spec fn points_to_the_shortest(position: Position, past: [Position], made: Int) -> Bool {
-  count = position.shortest.count
-  landing = made - position.shortest.undos
-  0 <= landing <= made <= past.size
-    and has_count(if landing == made { position } else { past[landing] }, count)
-    and is_no_better(position, count, made > landing)
-    and every index in 0..made { is_no_better(past[index], count, index > landing) }
-}
-
-spec fn has_count(position: Position, count: Int) -> Bool {
-  position.outlook is :way(way) and way.size == count
-}
-
-// It knows no shorter way than the count, nor an equal one if it takes fewer undos to reach.
-spec fn is_no_better(position: Position, count: Int, is_nearer: Bool) -> Bool {
-  :way(way) = position.outlook else return true
-  if is_nearer { way.size > count } else { way.size >= count }
-}
 
 pub fn Game.new(number: Number) -> Game {
   // This is the start from which the breakfast is proved finishable.
@@ -108,7 +77,7 @@ fn Game.reply_to(edit self, line: Str) -> Text? {
     :act_in_turn(actions) => @act_in_turn(actions)
     :look => progress.view(self)
     :undo(count) => @undo(count)
-    :hint(count) => @hint(count)
+    :hint(count) => hints.hint(self, count)
     :restart => @begin(@number)
     :list => introductions.breakfast_list()
     :play(number) => @begin(Number.of(number) else return "{Mistake.no_breakfast.advice}")
@@ -233,50 +202,6 @@ fn Game.undo(edit self, count: Count) -> Text {
   @now = @past[kept]
   @past.truncate(kept)
   "Took back {move_count_text(count)}.\n\n{progress.view(self)}"
-}
-
-fn Game.hint(self, count: Count) -> Text {
-  if @now.morning.is_finished() { return "There's nothing left to do but the washing up." }
-  match @now.outlook {
-    :way(way) => way_on(way, count) + @shorter_way()
-    :lost => "There's no way on from here.\n{@way_back()}"
-    :unknown => "I can't tell whether there's a way on from here.\n{@way_back()}"
-  }
-}
-
-fn way_on(way: [Action], count: Count) -> Text {
-  shown = way.first_items(count).map(commands.spell).join("\nThen: ")
-  "Try: {shown}\nI know a way to finish from here in {move_count_text(way.size)}."
-}
-
-fn Game.shorter_way(self) -> Text {
-  shortcut = @shortcut() else return ""
-  "\nShorter: undo {shortcut.undos}, and I know a way from there in {move_count_text(shortcut.count)}."
-}
-
-// Returns none unless a way is known here, and undo can reach one that's much shorter.
-fn Game.shortcut(self) -> Shortcut? {
-  claim (result is not none)
-    == (@now.outlook is :way(here) and any earlier in @past {
-      earlier.outlook is :way(there) and there.size <= here.size - 10
-    })
-
-  // The undo is allowed, it gives the count that's promised, and no other undo does better.
-  claim if result is some(shortcut) {
-    landing = @past.size - shortcut.undos
-    0 <= landing < @past.size
-      and has_count(@past[landing], shortcut.count)
-      and every made, earlier in @past { is_no_better(earlier, shortcut.count, made > landing) }
-  }
-
-  :way(way) = @now.outlook else return none
-  if way.size - @now.shortest.count >= min_saving { @now.shortest } else { none }
-}
-
-fn Game.way_back(self) -> Text {
-  count = @now.moves_since_way
-  :way(way) = @past[@past.size - count].outlook else panic("a way was known there")
-  "Try: undo {count}, and then {commands.spell(way[0])}"
 }
 
 fn Game.begin(edit self, number: Number) -> Text {

@@ -1,8 +1,6 @@
 // Holds hints to their rules, going only by what's printed.
 import random
 import ./breakfasts
-import ./commands
-import ./game { Game }
 import ./morning { Morning }
 import ./samples { actions_in, after_all, least_count, reachable_from, stops_of }
 

@@ -1,14 +1,22 @@
 import ./chores { Task, cooking_limit, eating_limit }
+import ./commands { Mistake }
+import ./help { help }
+import ./introductions
 import ./layout { Thing }
-import ./morning { Morning }
 import ./picture
+import ./progress
 import ./reader { read_screen }
+import ./replies { respond }
 import ./samples { every_action, scattered_mornings }
+import ./screen
 
 // Returns the reply to the last of the comma-separated lines.
 fn Game.play(edit self, script: Str) -> Text {
   var reply = ""
-  for line in script.split(',') { reply = @respond(line) else panic("the game ended") }
+  for line in script.split(',') {
+    reply = respond(edit self, line) else panic("the game ended")
+  }
+
   reply
 }
 
@@ -381,9 +389,9 @@ test "any line gets a reply, unless it's quit" (lines: List<Text>) {
   var game = Game.new(1)
   for line in lines {
     is_quit = (commands.parse(line) == :quit) catch _ { false }
-    reply = game.respond(line)
+    reply = respond(edit game, line)
     expect (reply is none) == is_quit and reply != ""
   }
 
-  expect game.respond("quit") is none
+  expect respond(edit game, "quit") is none
 }

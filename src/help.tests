@@ -3,6 +3,7 @@
 import ./game { Game }
 import ./layout { Layout, Thing }
 import ./moves
+import ./replies { respond }
 import ./samples { every_action, scattered_mornings }
 import ./slides { Slide }
 
@@ -11,7 +12,7 @@ data Promise { reasons: List<Text>, limits: List<(Thing, Int)> }
 
 fn read_help() -> Promise {
   var sitting = Game.new(1)
-  text = (sitting.respond("help") else "").words().list().join(" ")
+  text = (respond(edit sitting, "help") else "").words().list().join(" ")
   reasons = between(text, "after your next action, unless ", ".").trim_prefix("by then ")
   Promise {
     reasons: reasons.split_text(", ").map(reason => "{reason.trim_prefix("or ")}"),

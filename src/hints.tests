@@ -2,13 +2,14 @@
 import random
 import ./breakfasts
 import ./morning { Morning }
+import ./replies { respond }
 import ./samples { actions_in, after_all, least_count, reachable_from, stops_of }
 
 // Returns the reply to the last of the comma-separated lines, none of which may be refused.
 fn play(edit sitting: Game, script: Str) -> Text {
   var reply = ""
   for line in script.split(',') {
-    reply = sitting.respond(line) else panic("the game ended")
+    reply = respond(edit sitting, line) else panic("the game ended")
     expect not reply.starts_with("Refused")
   }
 

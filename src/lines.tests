@@ -1,8 +1,8 @@
 // Lines that have several actions.
-import ./game { Game }
+import ./replies { respond }
 
 fn enter(edit sitting: Game, line: Str) -> Text {
-  sitting.respond(line) else panic("the game ended")
+  respond(edit sitting, line) else panic("the game ended")
 }
 
 fn look(edit sitting: Game) -> Text { enter(edit sitting, "look") }

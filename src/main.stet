@@ -3,6 +3,7 @@ import cli
 import io
 import ./game { Game }
 import ./introductions { welcome }
+import ./replies { respond }
 
 // A balance puzzle about breakfast on a hanging platform. Type help in the game.
 data Options {
@@ -18,7 +19,7 @@ fn main() -> u8 {
   loop {
     read_line = input.read_line() catch e { return io.report(1, "breakfast: {e}") }
     line = read_line else return 0
-    reply = sitting.respond(line.utf8_lossy()) else return 0
+    reply = respond(edit sitting, line.utf8_lossy()) else return 0
     Console.print("{reply}\n")
   }
 }

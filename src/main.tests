@@ -12,7 +12,7 @@ test "the game ends at quit, or at the end of the input" with scenarios {
 
 test "the program begins with the welcome, the breakfast's tasks and the screen" with scenarios {
   var sitting = Game.new(2)
-  view = sitting.respond("look") else panic("the game ended")
+  view = respond(edit sitting, "look") else panic("the game ended")
   with_game(() => {
     expect run_command("2").stdout == """
       BREAKFAST ON THE CLIFF

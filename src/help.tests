@@ -3,16 +3,16 @@
 import ./game { Game }
 import ./layout { Layout, Thing }
 import ./moves
-import ./replies { respond }
 import ./samples { every_action, scattered_mornings }
 import ./slides { Slide }
+import ./typing { enter }
 
 // What the help says stops a slide, and each thing's limit, in the order that it lists them.
 data Promise { reasons: List<Text>, limits: List<(Thing, Int)> }
 
 fn read_help() -> Promise {
   var sitting = Game.new(1)
-  text = (respond(edit sitting, "help") else "").words().list().join(" ")
+  text = enter(edit sitting, "help").words().list().join(" ")
   reasons = between(text, "after your next action, unless ", ".").trim_prefix("by then ")
   Promise {
     reasons: reasons.split_text(", ").map(reason => "{reason.trim_prefix("or ")}"),

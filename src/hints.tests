@@ -2,19 +2,8 @@
 import random
 import ./breakfasts
 import ./morning { Morning }
-import ./replies { respond }
 import ./samples { actions_in, after_all, least_count, reachable_from, stops_of }
-
-// Returns the reply to the last of the comma-separated lines, none of which may be refused.
-fn play(edit sitting: Game, script: Str) -> Text {
-  var reply = ""
-  for line in script.split(',') {
-    reply = respond(edit sitting, line) else panic("the game ended")
-    expect not reply.starts_with("Refused")
-  }
-
-  reply
-}
+import ./typing { play, play_each }
 
 data Hint { move: Text, count: Int }
 
@@ -70,14 +59,14 @@ test "anything else after hint gets the advice on how to type it" {
 
 test "within four moves of a finish, the count is the fewest" {
   var sitting = Game.new(1)
-  _ = play(edit sitting, """
-    ben in, ben take oats, ana take water, ana left, ben right, ben out, ben put left, ana fill,
-    ana put out, ana take kettle, ana boil, ben take kettle, ben stir, ben put in, ben take oats
+  _ = play_each(edit sitting, """
+    ben in; ben take oats; ana take water; ana left; ben right; ben out; ben put left; ana fill;
+    ana put out; ana take kettle; ana boil; ben take kettle; ben stir; ben put in; ben take oats
     """)
 
   hint = known_hint(edit sitting)
   expect hint.move is "ana take oats" | "ben pass" and hint.count == 4
-  _ = play(edit sitting, "ana take oats, ana eat, ben take oats")
+  _ = play_each(edit sitting, "ana take oats; ana eat; ben take oats")
   expect play(edit sitting, each("hint", "hint 5"))
     == "Try: ben eat\nI know a way to finish from here in 1 move."
 }
@@ -99,10 +88,10 @@ test "a hint points to a much shorter way, which the undo then gives" {
     Shorter: undo 2, and I know a way from there in 18 moves.
     """
 
-  expect play(edit sitting, "ana take kettle, ana in, ben take mug, hint")
+  expect play_each(edit sitting, "ana take kettle; ana in; ben take mug; hint")
     == "Try: ben out\n{ending}"
   expect play(edit sitting, "hint 2") == "Try: ben out\nThen: ben put left\n{ending}"
-  expect play(edit sitting, "undo 2, hint")
+  expect play_each(edit sitting, "undo 2; hint")
     == "Try: ben right\nI know a way to finish from here in 18 moves."
 }
 
@@ -119,10 +108,12 @@ test "of equally short ways, the one with the fewest undos is advised" {
 
 test "a way that's 10 moves shorter is pointed to, and one that's 9 shorter isn't" {
   var sitting = Game.new(1)
-  expect play(edit sitting, "ana take water, ben right, ben take kettle, hint")
+  expect play_each(edit sitting, "ana take water; ben right; ben take kettle; hint")
     .ends_with("from here in 28 moves.\n{shorter(2, 18)}")
-  expect play(edit sitting, "{each("restart", "undo 3")}, ana take stove, ben right, ben out, hint")
-    .ends_with("from here in 28 moves.")
+  expect play_each(
+    edit sitting,
+    "{each("restart", "undo 3")}; ana take stove; ben right; ben out; hint",
+  ).ends_with("from here in 28 moves.")
 }
 
 fn warning(undos: Int) -> Text {
@@ -145,8 +136,8 @@ test "the move that loses a breakfast is warned of at once, and play goes on" {
 
 test "the advised undo clears the warning, and brings back the same hint" {
   var sitting = Game.new(2)
-  script = "ana take kettle, ana put right, ben take mug, ana in, ana take bag"
-  expect not play(edit sitting, script).contains("restart")
+  script = "ana take kettle; ana put right; ben take mug; ana in; ana take bag"
+  expect not play_each(edit sitting, script).contains("restart")
   before = play(edit sitting, "hint")
   move = known_hint(edit sitting).move
 
@@ -222,7 +213,7 @@ test "hints and warnings keep their rules in random play, mixed with hinted move
     if options.is_empty() or (hint is none and rng.below(3) == 0) {
       undos = 1 + rng.below(min(4, visits.size - 1))
       visits.truncate(visits.size - undos)
-      expect play(edit sitting, "undo {undos}, hint") == visits[visits.size - 1].reply
+      expect play_each(edit sitting, "undo {undos}; hint") == visits[visits.size - 1].reply
       continue
     }
 
@@ -233,7 +224,7 @@ test "hints and warnings keep their rules in random play, mixed with hinted move
     }
 
     morning = after_all(here.morning, actions_in(line))
-    visits.push(Visit { morning, reply: play(edit sitting, "{line}, hint") })
+    visits.push(Visit { morning, reply: play_each(edit sitting, "{line}; hint") })
     check_visit(sitting, visits, stops)
   }
 }

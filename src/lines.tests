@@ -1,9 +1,5 @@
 // Lines that have several actions.
-import ./replies { respond }
-
-fn enter(edit sitting: Game, line: Str) -> Text {
-  respond(edit sitting, line) else panic("the game ended")
-}
+import ./typing { enter }
 
 fn look(edit sitting: Game) -> Text { enter(edit sitting, "look") }
 

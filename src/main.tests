@@ -1,4 +1,5 @@
 import server/scenarios { becomes_true, run_command, start_command }
+import ./typing { enter }
 
 fn with_game(scene: fn()) { scenarios.run(main, autostart: false, scene) }
 
@@ -12,7 +13,7 @@ test "the game ends at quit, or at the end of the input" with scenarios {
 
 test "the program begins with the welcome, the breakfast's tasks and the screen" with scenarios {
   var sitting = Game.new(2)
-  view = respond(edit sitting, "look") else panic("the game ended")
+  view = enter(edit sitting, "look")
   with_game(() => {
     expect run_command("2").stdout == """
       BREAKFAST ON THE CLIFF

@@ -1,14 +1,12 @@
 import ./chores { Task }
-import ./commands
 import ./picture
 import ./reader { read_tilt }
-import ./samples { every_action, scattered_mornings }
+import ./samples { actions_in, every_action, scattered_mornings }
 
-// Plays the comma-separated actions, and returns what's said of the last, or of the first refusal.
+// Plays the script, and returns what's said of its last action, or of the first refusal.
 fn said(drawing: Str, chore: Chore, script: Str) -> Text {
   var morning = Morning.new(picture.parse(drawing), [Task { chore }]), text = ""
-  for line in script.split(',') {
-    :act(action) = commands.parse(line) else panic("not an action")
+  for action in actions_in(script) {
     told = tell(morning, action) catch refused { return refused.reason }
     morning = told.morning
     text = told.text
@@ -26,15 +24,15 @@ const crowded = """
 test "an action is described" {
   expect said(crowded, :drink, "ben in") == "Ben shuffles in."
   expect said(crowded, :drink, "ana take mug") == "Ana takes the mug."
-  expect said(crowded, :drink, "ana take mug, ana put in") == "Ana puts down the mug."
-  expect said(crowded, :drink, "ben take bag, ana right, ben pass") == "Ben passes the bag to Ana."
-  expect said(crowded, :drink, "ben take bag, ana right, ben pass, ana pass")
+  expect said(crowded, :drink, "ana take mug; ana put in") == "Ana puts down the mug."
+  expect said(crowded, :drink, "ben take bag; ana right; ben pass") == "Ben passes the bag to Ana."
+  expect said(crowded, :drink, "ben take bag; ana right; ben pass; ana pass")
     == "Ana passes the bag to Ben."
-  expect said(crowded, :drink, "ben in, ben out") == "Ben shuffles out."
+  expect said(crowded, :drink, "ben in; ben out") == "Ben shuffles out."
 }
 
 test "a refusal names everything that would spill" {
-  expect said(crowded, :drink, "ana take mug, ana left")
+  expect said(crowded, :drink, "ana take mug; ana left")
     == "that would spill the kettle and the mug.\nThe tilt would be 10° left and 4° out"
 }
 
@@ -51,18 +49,18 @@ test "a slide is told, and so is one that causes a refusal" {
 }
 
 test "each other refusal says what's wrong" {
-  expect said(crowded, :boil, "ben in, ben in") == "that's the edge of the platform"
+  expect said(crowded, :boil, "ben in; ben in") == "that's the edge of the platform"
   expect said(crowded, :boil, "ana left") == "the mug would be in the way"
   expect said(crowded, :boil, "ana pass") == "Ana isn't holding anything"
-  expect said(crowded, :boil, "ana take mug, ana take bag") == "Ana is already holding the mug"
-  expect said(crowded, :boil, "ben take bag, ana right, ana take kettle, ana pass")
+  expect said(crowded, :boil, "ana take mug; ana take bag") == "Ana is already holding the mug"
+  expect said(crowded, :boil, "ben take bag; ana right; ana take kettle; ana pass")
     == "Ben is already holding the bag"
-  expect said(crowded, :boil, "ana take mug, ana pass")
+  expect said(crowded, :boil, "ana take mug; ana pass")
     == "Ana can't reach Ben. Arms reach one square, not diagonally"
   expect said(crowded, :boil, "ana boil") == "Ana has to be holding the kettle"
   expect said(crowded, :boil, "ana eat")
     == "tasks go in order, and the next is: ana boil, or ben boil"
-  expect said(crowded, :drink, "ana take mug, ana drink, ana in") == "breakfast is over"
+  expect said(crowded, :drink, "ana take mug; ana drink; ana in") == "breakfast is over"
 }
 
 test "a floor that's too steep for a task is described" {

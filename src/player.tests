@@ -7,9 +7,9 @@ import ./game { Game }
 import ./introductions { welcome }
 import ./morning { Morning }
 import ./reader { Reading, read_screen }
-import ./replies { respond }
 import ./samples { every_action, stops_of }
 import ./screen { fit }
+import ./typing { enter }
 
 data Player { game: Game, last_seen: Reading }
 
@@ -21,7 +21,7 @@ fn Player.new(number: game.Number) -> Player {
 }
 
 fn Player.enter(edit self, line: Str) {
-  reply = respond(edit @game, line) else panic("the game ended")
+  reply = enter(edit @game, line)
   expect reply.lines().all(row => row.char_count() <= 80)
   if read_screen(reply) is some(seen) {
     check_screen(seen)
@@ -30,7 +30,7 @@ fn Player.enter(edit self, line: Str) {
   }
 
   // Nothing changes unseen, so the last warnings that were shown are the ones that count.
-  expect read_screen(respond(edit @game, "look") else "") == @last_seen
+  expect read_screen(enter(edit @game, "look")) == @last_seen
 }
 
 fn check_screen(seen: Reading) {
@@ -87,7 +87,7 @@ fn one_to_a_line(edit sitting: Game, actions: [Text]) -> Text {
   var told = List<Text>(), not_played = "", view = ""
   for index, action in actions {
     var tried = copy sitting
-    reply = respond(edit tried, action) else panic("the game ended")
+    reply = enter(edit tried, action)
     (account, screen) = reply.cut_text("\n\n")
     if screen is none {
       told.push(account)
@@ -131,7 +131,7 @@ fn check_rest_can_be_typed(reply: Str, actions: [Text]) {
 // Returns the reply.
 fn Player.enter_together(edit self, actions: [Text]) -> Text {
   var singly = copy @game
-  reply = respond(edit @game, actions.join(",")) else panic("the game ended")
+  reply = enter(edit @game, actions.join(","))
   check_rest_can_be_typed(reply, actions)
   expect reply == one_to_a_line(edit singly, actions) and @game == singly
   expect reply.lines().all(row => row.char_count() <= 80 or row.starts_with("Not played: "))
@@ -144,7 +144,7 @@ fn Player.enter_together(edit self, actions: [Text]) -> Text {
   }
 
   if read_screen(reply) is some(seen) { @last_seen = seen }
-  expect read_screen(respond(edit @game, "look") else "") == @last_seen
+  expect read_screen(enter(edit @game, "look")) == @last_seen
   reply
 }
 

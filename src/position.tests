@@ -13,7 +13,7 @@ fn Position.play(self, script: Str, limit: Int = search.max_positions) -> Positi
 
 fn far_from_the_route(limit: Int = search.max_positions) -> Position {
   Position.first(breakfasts.all[1])
-    .play("ana take kettle, ana put right, ben take mug, ana in")
+    .play("ana take kettle; ana put right; ben take mug; ana in")
     .play("ana take bag", limit)
 }
 
@@ -30,7 +30,7 @@ test "a move along the known way keeps the rest of it, with no new search" {
 
 test "a lost breakfast stays lost with no new search, and each move is one more to undo" {
   lost = Position.first(breakfasts.all[1])
-    .play("ana take kettle, ana put right, ben take mug, ana in, ana take bag, ben put left")
+    .play("ana take kettle; ana put right; ben take mug; ana in; ana take bag; ben put left")
   expect lost.outlook == :lost and lost.moves_since_way == 1
 
   later = lost.play("ben take mug", limit: 0)

@@ -27,13 +27,13 @@ pub fn every_action() -> List<Action> {
   actions
 }
 
-// Reads comma-separated actions.
-pub fn actions_in(script: Str) -> List<Action> {
-  script.split(',').map(line => {
-    :act(action) = commands.parse(line) else panic("not an action")
-    action
-  })
+pub fn action_in(line: Str) -> Action {
+  :act(action) = commands.parse(line) else panic("not an action")
+  action
 }
+
+// Reads a script, which has semicolons between its actions.
+pub fn actions_in(script: Str) -> List<Action> { script.split(';').map(action_in) }
 
 pub fn after_all(start: Morning, actions: [Action]) -> Morning {
   var morning = copy start

@@ -6,7 +6,7 @@ import ./samples {
 
 // In the second breakfast, this leaves plenty to do and no way to finish.
 fn lost_morning() -> Morning {
-  script = "ana take kettle, ana put right, ben take mug, ana in, ana take bag, ben put left"
+  script = "ana take kettle; ana put right; ben take mug; ana in; ana take bag; ben put left"
   after_all(breakfasts.all[1].start, actions_in(script))
 }
 

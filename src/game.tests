@@ -5,9 +5,9 @@ import ./introductions
 import ./layout { Thing }
 import ./picture
 import ./progress
-import ./reader { read_screen }
+import ./reader { read_screen, too_wide }
 import ./replies { respond }
-import ./samples { action_in, every_action, scattered_mornings }
+import ./samples { action_in, every_action, scattered_mornings, two_moves_from_losing }
 import ./screen
 import ./typing { enter, play, play_each }
 
@@ -256,7 +256,7 @@ fn Game.play_unsure(edit self, line: Str) {
 
 test "where the game can't tell, only hint says so, and no undo is advised that lands there" {
   var game = Game.new(2)
-  known = play_each(edit game, "ana take kettle; ana put right; ben take mug; ana in; hint")
+  known = play_each(edit game, "{two_moves_from_losing}; hint")
   move = known.lines()[0].trim_prefix("Try: ")
   game.play_unsure("ana take bag")
   unsure = "I can't tell whether there's a way on from here.\nTry: undo 1, and then {move}"
@@ -312,8 +312,6 @@ test "following the hints finishes a breakfast, whatever was done before" (
 
   expect game.now.morning.is_finished()
 }
-
-fn too_wide(text: Str) -> List<Str> { text.lines().filter(line => line.char_count() > 80) }
 
 test "each route fits in 80 columns, as do the welcome and the help" {
   var game = Game.new(each(1..=breakfasts.all.size))

@@ -2,7 +2,9 @@
 import random
 import ./breakfasts
 import ./morning { Morning }
-import ./samples { actions_in, after_all, least_count, reachable_from, stops_of }
+import ./samples {
+  actions_in, after_all, least_count, one_move_from_losing, reachable_from, stops_of,
+}
 import ./typing { play, play_each }
 
 data Hint { move: Text, count: Int }
@@ -136,8 +138,7 @@ test "the move that loses a breakfast is warned of at once, and play goes on" {
 
 test "the advised undo clears the warning, and brings back the same hint" {
   var sitting = Game.new(2)
-  script = "ana take kettle; ana put right; ben take mug; ana in; ana take bag"
-  expect not play_each(edit sitting, script).contains("restart")
+  expect not play_each(edit sitting, one_move_from_losing).contains("restart")
   before = play(edit sitting, "hint")
   move = known_hint(edit sitting).move
 

@@ -1,4 +1,5 @@
 // Lines that have several actions.
+import ./samples { two_moves_from_losing }
 import ./typing { enter }
 
 fn look(edit sitting: Game) -> Text { enter(edit sitting, "look") }
@@ -85,7 +86,7 @@ test "a line can finish a breakfast, and takes 20 actions but not 21" {
 
 test "losing the breakfast doesn't stop a line, and nor does a slide that the screen warned of" {
   var sitting = Game.new(2)
-  _ = enter(edit sitting, "ana take kettle, ana put right, ben take mug, ana in")
+  _ = enter(edit sitting, two_moves_from_losing.replace(";", ","))
   expect enter(edit sitting, "ana take bag").contains("Would slide: kettle in\n")
   reply = enter(edit sitting, "ben put left, ben take mug")
   view = look(edit sitting)

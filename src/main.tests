@@ -1,4 +1,5 @@
 import server/scenarios { becomes_true, run_command, start_command }
+import ./reader { too_wide }
 import ./typing { enter }
 
 fn with_game(scene: fn()) { scenarios.run(main, autostart: false, scene) }
@@ -58,7 +59,7 @@ test "the usage fits in 80 columns" with scenarios {
   with_game(() => {
     usage = run_command("--help").stdout
     expect usage.contains("A balance puzzle")
-    expect usage.lines().filter(line => line.char_count() > 80) == []
+    expect too_wide(usage) == []
   })
 }
 
@@ -71,8 +72,7 @@ test "all that the program prints fits in 80 columns, however it's started and w
       printed = outcome.stdout + outcome.stderr
 
       // The list of what wasn't played stays on one line, so that it can be typed back.
-      wrapped = printed.lines().filter(line => not line.starts_with("Not played: "))
-      expect printed != "" and wrapped.filter(line => line.char_count() > 80) == []
+      expect printed != "" and too_wide(printed).all(line => line.starts_with("Not played: "))
     }
   })
 }

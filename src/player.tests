@@ -6,7 +6,7 @@ import ./commands
 import ./game { Game }
 import ./introductions { welcome }
 import ./morning { Morning }
-import ./reader { Reading, read_screen }
+import ./reader { Reading, read_screen, too_wide }
 import ./samples { every_action, stops_of }
 import ./screen { fit }
 import ./typing { enter }
@@ -22,7 +22,7 @@ fn Player.new(number: game.Number) -> Player {
 
 fn Player.enter(edit self, line: Str) {
   reply = enter(edit @game, line)
-  expect reply.lines().all(row => row.char_count() <= 80)
+  expect too_wide(reply) == []
   if read_screen(reply) is some(seen) {
     check_screen(seen)
     if line.starts_with("ana ") or line.starts_with("ben ") { check_step(@last_seen, seen) }
@@ -134,7 +134,7 @@ fn Player.enter_together(edit self, actions: [Text]) -> Text {
   reply = enter(edit @game, actions.join(","))
   check_rest_can_be_typed(reply, actions)
   expect reply == one_to_a_line(edit singly, actions) and @game == singly
-  expect reply.lines().all(row => row.char_count() <= 80 or row.starts_with("Not played: "))
+  expect too_wide(reply).all(row => row.starts_with("Not played: "))
 
   // Each slide uses up one of the last screen's warnings.
   var warnings = copy @last_seen.would_slide

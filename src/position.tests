@@ -1,5 +1,5 @@
 import ./breakfasts
-import ./samples { actions_in }
+import ./samples { actions_in, losing_opening, two_moves_from_losing }
 
 // With a limit of 0, any search past the four-move lookahead gives up at once.
 fn Position.play(self, script: Str, limit: Int = search.max_positions) -> Position {
@@ -12,9 +12,7 @@ fn Position.play(self, script: Str, limit: Int = search.max_positions) -> Positi
 }
 
 fn far_from_the_route(limit: Int = search.max_positions) -> Position {
-  Position.first(breakfasts.all[1])
-    .play("ana take kettle; ana put right; ben take mug; ana in")
-    .play("ana take bag", limit)
+  Position.first(breakfasts.all[1]).play(two_moves_from_losing).play("ana take bag", limit)
 }
 
 test "a move along the known way keeps the rest of it, with no new search" {
@@ -29,8 +27,7 @@ test "a move along the known way keeps the rest of it, with no new search" {
 }
 
 test "a lost breakfast stays lost with no new search, and each move is one more to undo" {
-  lost = Position.first(breakfasts.all[1])
-    .play("ana take kettle; ana put right; ben take mug; ana in; ana take bag; ben put left")
+  lost = Position.first(breakfasts.all[1]).play(losing_opening)
   expect lost.outlook == :lost and lost.moves_since_way == 1
 
   later = lost.play("ben take mug", limit: 0)

@@ -123,3 +123,6 @@ pub fn Reading.sum_of_weights(self) -> (Int, Int) {
 pub fn Reading.piece(self, name: Str) -> Piece {
   @pieces.first_where(piece => piece.name == name) else panic("a piece is missing")
 }
+
+// Returns the lines that are wider than 80 columns.
+pub fn too_wide(text: Str) -> List<Str> { text.lines().filter(line => line.char_count() > 80) }

@@ -8,6 +8,11 @@ import ./morning { Action, Morning }
 import ./platform { Direction, Square, half_depth, half_width }
 import ./slides
 
+// Scripts for breakfast 2. The last leaves plenty to do, and no way to finish.
+pub const two_moves_from_losing = "ana take kettle; ana put right; ben take mug; ana in"
+pub const one_move_from_losing = "{two_moves_from_losing}; ana take bag"
+pub const losing_opening = "{one_move_from_losing}; ben put left"
+
 pub fn every_action() -> List<Action> {
   var actions = List<Action>()
   for climber in Climber.all {

@@ -1,13 +1,11 @@
 import random
 import ./breakfasts
 import ./samples {
-  actions_in, after_all, least_count, reachable_from, scattered_mornings, stops_of,
+  actions_in, after_all, least_count, losing_opening, reachable_from, scattered_mornings, stops_of,
 }
 
-// In the second breakfast, this leaves plenty to do and no way to finish.
 fn lost_morning() -> Morning {
-  script = "ana take kettle; ana put right; ben take mug; ana in; ana take bag; ben put left"
-  after_all(breakfasts.all[1].start, actions_in(script))
+  after_all(breakfasts.all[1].start, actions_in(losing_opening))
 }
 
 test "a way is found from the start of each breakfast" {

@@ -34,12 +34,12 @@ pub table Mistake | advice: Str {
 }
 
 // What's wrong with a line that has commas. Its parts are numbered from 1.
-pub type Unplayable = too_many_parts | not_an_action(Int)
+pub type LineMistake = too_many_parts | not_an_action(Int)
 
-pub fn Unplayable.reason(self) -> Text {
+pub fn LineMistake.advice(self) -> Text {
   match self {
-    :too_many_parts => "a line takes {max_actions} actions at most"
-    :not_an_action(number) => "part {number} isn't an action"
+    :too_many_parts => "Nothing was played: a line takes {max_actions} actions at most."
+    :not_an_action(number) => "Nothing was played: part {number} isn't an action."
   }
 }
 
@@ -48,11 +48,11 @@ pub fn parse(line: Str) -> Command {
 }
 
 fn parse_parts(line: Str) -> List<Action> {
-  if line.count(",") + 1 > max_actions { fail Unplayable.too_many_parts }
+  if line.count(",") + 1 > max_actions { fail LineMistake.too_many_parts }
   var actions = List<Action>()
   for part in line.split(',') {
     command: Command? = parse_single(part) catch _ { none }
-    some(:act(action)) = command else fail Unplayable.not_an_action(actions.size + 1)
+    some(:act(action)) = command else fail LineMistake.not_an_action(actions.size + 1)
     actions.push(action)
   }
 

@@ -1,4 +1,5 @@
 // Plays the actions of one line, and stops at the first that's refused or would slide unwarned.
+import ./attempts { Accepted, Refusal, Slider, attempt }
 import ./commands
 import ./game { Game, is_move, is_played }
 import ./morning { Action, Morning }
@@ -8,12 +9,12 @@ import ./progress
 import ./screen
 import ./slides { anything_slid }
 
-pub fn act(edit game: Game, action: Action) -> Text {
-  account = make_move(edit game, action, is_on_screen: true) catch unplayed {
-    return unplayed.reason
-  }
+// Why an action wasn't played.
+type Stop = refused(Refusal) | unwarned(List<Slider>)
 
-  "{account}\n\n{progress.view(game)}"
+pub fn act(edit game: Game, action: Action) -> Text {
+  accepted = make_move(edit game, action, is_on_screen: true) catch stop { return stop.explain() }
+  "{narration.tell(accepted)}\n\n{progress.view(game)}"
 }
 
 // Plays the actions until one can't be, and shows just the position that's reached.
@@ -24,39 +25,35 @@ pub fn act_in_turn(edit game: Game, actions: [Action]) -> Text {
   for made, action in actions {
     invariant has_made(old game, game, actions, made)
 
-    account = make_move(edit game, action, is_on_screen: made == 0) catch unplayed {
+    accepted = make_move(edit game, action, is_on_screen: made == 0) catch stop {
       rest = actions[made..].map(commands.spell).join(", ")
-      stop = "{unplayed.reason}\n{screen.not_played}{rest}"
-      return if made == 0 { stop } else { "{accounts}{stop}\n\n{progress.view(game)}" }
+      ending = "{stop.explain()}\n{screen.not_played}{rest}"
+      return if made == 0 { ending } else { "{accounts}{ending}\n\n{progress.view(game)}" }
     }
 
-    accounts.add("{account}\n")
+    accounts.add("{narration.tell(accepted)}\n")
   }
 
   "{accounts}\n{progress.view(game)}"
 }
 
-data Unplayed { reason: Text }
-
-// Returns the move's account. Only a screen warns of slides, so nothing may slide from a position
-// that the player hasn't been shown.
-fn make_move(edit game: Game, action: Action, is_on_screen: Bool) -> Text {
+// Only a screen warns of slides, so nothing may slide from a position that the player hasn't been
+// shown.
+fn make_move(edit game: Game, action: Action, is_on_screen: Bool) -> Accepted {
   claim fails == must_stop((old game.now).morning, action, is_on_screen)
   claim if fails { game == old game } else { is_played(old game, game, action) }
 
-  told = narration.tell(game.now.morning, action) catch refused {
-    fail Unplayed { reason: "Refused: {refused.reason}." }
-  }
+  accepted = attempt(game.now.morning, action) catch refusal { fail Stop.refused(refusal) }
+  if not is_on_screen and not accepted.sliders.is_empty() { fail Stop.unwarned(accepted.sliders) }
+  game.advance(action, accepted.next)
+  accepted
+}
 
-  sliders = narration.slides_in(game.now.morning.layout, told.morning.layout)
-  if not is_on_screen and not sliders.is_empty() {
-    fail Unplayed {
-      reason: "Stopped to warn you: the next action would slide {narration.list_text(sliders)}.",
-    }
+fn Stop.explain(self) -> Text {
+  match self {
+    :refused(refusal) => narration.explain(refusal)
+    :unwarned(sliders) => narration.warn_of(sliders)
   }
-
-  game.advance(action, told.morning)
-  told.text
 }
 
 // A line is played in order, up to the first action that's refused or would cause an unwarned

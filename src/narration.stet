@@ -1,53 +1,19 @@
-// Says in words what an action did, or why it was refused.
+// Says in words what an action did, or why it wasn't played.
+import ./attempts { Accepted, Refusal, Slider }
 import ./chores { Chore, Hindrance }
 import ./layout { Climber, Layout, Occupant, Thing }
-import ./morning { Action, Morning, OutOfTurn, Spill }
+import ./morning { Action }
 import ./moves { Obstacle }
+import ./platform { Tilt }
 import ./screen
-import ./slides
 
-pub data Told { morning: Morning, text: Text }
-pub data Refused { reason: Text }
-
-// Tries the action, and returns the next morning with an account of what happened.
-pub fn tell(before: Morning, action: Action) -> Told {
-  claim if before.after(action) returns next { succeeds and result.morning == next } else { fails }
-
-  after = before.after(action) catch refusal {
-    reason = match refusal {
-      Obstacle(obstacle) => explain_obstacle(action.climber, obstacle)
-      Hindrance(hindrance) => explain_hindrance(before.layout, action.climber, hindrance)
-      Spill(spill) => explain_spill(before.layout, spill)
-      OutOfTurn(:finished) => "breakfast is over"
-      OutOfTurn(:next_is(task)) => {
-        "tasks go in order, and the next is: {screen.task_command(task)}"
-      }
-    }
-
-    fail Refused { reason }
+pub fn tell(accepted: Accepted) -> Text {
+  var text = "{accepted.action.climber.title} {describe(accepted.before, accepted.action)}."
+  for slider in accepted.sliders {
+    text.add("\nThe {slider.thing.name} slid {slider.direction.word}!")
   }
 
-  var text = "{action.climber.title} {describe(before.layout, action)}."
-  for thing in Thing.all {
-    if slid(before.layout, after.layout, thing) is some(slide) {
-      text.add("\nThe {thing.name} slid {slide.direction.word}!")
-    }
-  }
-
-  Told { morning: after, text }
-}
-
-// Names each thing that slid in an action, with its direction, as in "the mug right".
-pub fn slides_in(before: Layout, after: Layout) -> List<Text> {
-  Thing.all.filter_map(
-    thing => "the {thing.name} {(try slid(before, after, thing)).direction.word}"
-  )
-}
-
-// No action takes a thing from one square of the floor to another, so one that's there has slid.
-fn slid(before: Layout, after: Layout, thing: Thing) -> slides.Slide? {
-  slide = try slides.threat(before, thing)
-  if after.item(thing).place == :floor(slide.to) { slide } else { none }
+  text
 }
 
 fn describe(before: Layout, action: Action) -> Text {
@@ -76,7 +42,24 @@ table describe_chore(chore: Chore) -> Str {
   :drink => "drinks, and can feel all ten fingers again"
 }
 
-fn explain_obstacle(climber: Climber, obstacle: Obstacle) -> Text {
+pub fn warn_of(sliders: [Slider]) -> Text {
+  slides = sliders.map(slider => "the {slider.thing.name} {slider.direction.word}")
+  "Stopped to warn you: the next action would slide {list_text(slides)}."
+}
+
+pub fn explain(refusal: Refusal) -> Text {
+  match refusal {
+    :obstacle(climber, obstacle) => "Refused: {obstacle_text(climber, obstacle)}."
+    :hindrance(climber, hindrance, tilt) => "Refused: {hindrance_text(climber, hindrance, tilt)}."
+    :spill(things, tilt, sliders) => explain_spill(things, tilt, sliders)
+    :out_of_turn(:finished) => "Refused: breakfast is over."
+    :out_of_turn(:next_is(task)) => {
+      "Refused: tasks go in order, and the next is: {screen.task_command(task)}."
+    }
+  }
+}
+
+fn obstacle_text(climber: Climber, obstacle: Obstacle) -> Text {
   match obstacle {
     :rim => "that's the edge of the platform"
     :in_the_way(occupant) => "{name_of(occupant)} would be in the way"
@@ -95,34 +78,32 @@ fn name_of(occupant: Occupant) -> Text {
   }
 }
 
-fn explain_hindrance(layout: Layout, climber: Climber, hindrance: Hindrance) -> Text {
+fn hindrance_text(climber: Climber, hindrance: Hindrance, tilt: Tilt) -> Text {
   match hindrance {
     :not_holding(thing) => "{climber.title} has to be holding the {thing.name}"
     :stove_is_held => "the stove has to be on the floor"
     :too_steep(chore) => {
-      "that needs the floor within {chore.tilt_limit}° both ways, and it's {tilt_text(layout)}"
+      "that needs the floor within {chore.tilt_limit}° both ways, and it's {tilt_text(tilt)}"
     }
   }
 }
 
-fn explain_spill(before: Layout, spill: Spill) -> Text {
-  blamed = spill.blamed()
-  sliders = Thing.all.filter(thing => slid(before, blamed, thing) is not none)
-  cause = if sliders.is_empty() { "" } else { ", once {names_of(sliders)} had slid" }
-  "that would spill {names_of(spill.things)}.\nThe tilt would be {tilt_text(blamed)}{cause}"
+fn explain_spill(things: [Thing], tilt: Tilt, sliders: [Slider]) -> Text {
+  slid = sliders.map(slider => slider.thing)
+  cause = if slid.is_empty() { "" } else { ", once {names_of(slid)} had slid" }
+  "Refused: that would spill {names_of(things)}.\nThe tilt would be {tilt_text(tilt)}{cause}."
 }
 
 fn names_of(things: [Thing]) -> Text { list_text(things.map(thing => "the {thing.name}")) }
 
 // Joins items as a sentence does, as in "the stove, the kettle and the mug".
-pub fn list_text(items: [Text]) -> Text {
+fn list_text(items: [Text]) -> Text {
   if items.size < 3 { return items.join(" and ") }
   last = items.size - 1
   "{items[..last].join(", ")} and {items[last]}"
 }
 
-fn tilt_text(layout: Layout) -> Text {
-  tilt = layout.tilt()
+fn tilt_text(tilt: Tilt) -> Text {
   if tilt.out == 0 { return screen.lean_along(tilt) }
   if tilt.right == 0 { return screen.lean_across(tilt) }
   "{screen.lean_along(tilt)} and {screen.lean_across(tilt)}"

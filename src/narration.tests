@@ -1,4 +1,6 @@
+import ./attempts { attempt }
 import ./chores { Task }
+import ./morning { Morning, Spill }
 import ./picture
 import ./reader { read_tilt }
 import ./samples { actions_in, every_action, scattered_mornings }
@@ -7,9 +9,9 @@ import ./samples { actions_in, every_action, scattered_mornings }
 fn said(drawing: Str, chore: Chore, script: Str) -> Text {
   var morning = Morning.new(picture.parse(drawing), [Task { chore }]), text = ""
   for action in actions_in(script) {
-    told = tell(morning, action) catch refused { return refused.reason }
-    morning = told.morning
-    text = told.text
+    accepted = attempt(morning, action) catch refusal { return explain(refusal) }
+    morning = accepted.next
+    text = tell(accepted)
   }
 
   text
@@ -33,7 +35,7 @@ test "an action is described" {
 
 test "a refusal names everything that would spill" {
   expect said(crowded, :drink, "ana take mug; ana left")
-    == "that would spill the kettle and the mug.\nThe tilt would be 10° left and 4° out"
+    == "Refused: that would spill the kettle and the mug.\nThe tilt would be 10° left and 4° out."
 }
 
 test "a slide is told, and so is one that causes a refusal" {
@@ -45,22 +47,23 @@ test "a slide is told, and so is one that causes a refusal" {
 
   expect said(drawing, :fill, "ben take water") == "Ben takes the water.\nThe stove slid right!"
   expect said(drawing.replace("kettle", "kettle:1"), :fill, "ben take water")
-    == "that would spill the kettle.\nThe tilt would be 9° right and 5° in, once the stove had slid"
+    == "Refused: that would spill the kettle.\nThe tilt would be 9° right and 5° in, once the stove had slid."
 }
 
 test "each other refusal says what's wrong" {
-  expect said(crowded, :boil, "ben in; ben in") == "that's the edge of the platform"
-  expect said(crowded, :boil, "ana left") == "the mug would be in the way"
-  expect said(crowded, :boil, "ana pass") == "Ana isn't holding anything"
-  expect said(crowded, :boil, "ana take mug; ana take bag") == "Ana is already holding the mug"
+  expect said(crowded, :boil, "ben in; ben in") == "Refused: that's the edge of the platform."
+  expect said(crowded, :boil, "ana left") == "Refused: the mug would be in the way."
+  expect said(crowded, :boil, "ana pass") == "Refused: Ana isn't holding anything."
+  expect said(crowded, :boil, "ana take mug; ana take bag")
+    == "Refused: Ana is already holding the mug."
   expect said(crowded, :boil, "ben take bag; ana right; ana take kettle; ana pass")
-    == "Ben is already holding the bag"
+    == "Refused: Ben is already holding the bag."
   expect said(crowded, :boil, "ana take mug; ana pass")
-    == "Ana can't reach Ben. Arms reach one square, not diagonally"
-  expect said(crowded, :boil, "ana boil") == "Ana has to be holding the kettle"
+    == "Refused: Ana can't reach Ben. Arms reach one square, not diagonally."
+  expect said(crowded, :boil, "ana boil") == "Refused: Ana has to be holding the kettle."
   expect said(crowded, :boil, "ana eat")
-    == "tasks go in order, and the next is: ana boil, or ben boil"
-  expect said(crowded, :drink, "ana take mug; ana drink; ana in") == "breakfast is over"
+    == "Refused: tasks go in order, and the next is: ana boil, or ben boil."
+  expect said(crowded, :drink, "ana take mug; ana drink; ana in") == "Refused: breakfast is over."
 }
 
 test "a floor that's too steep for a task is described" {
@@ -71,9 +74,9 @@ test "a floor that's too steep for a task is described" {
     """
 
   expect said(drawing, :boil, "ana boil")
-    == "that needs the floor within 2° both ways, and it's 3° right and 2° out"
+    == "Refused: that needs the floor within 2° both ways, and it's 3° right and 2° out."
   expect said(drawing.replace("water:3", "water:6"), :eat, "ben eat")
-    == "that needs the floor within 5° both ways, and it's 6° right and 5° out"
+    == "Refused: that needs the floor within 5° both ways, and it's 6° right and 5° out."
 }
 
 test "a task isn't done on a stove that's held" {
@@ -83,7 +86,7 @@ test "a task isn't done on a stove that's held" {
     .   .   oats         .         .
     """
 
-  expect said(drawing, :boil, "ana boil") == "the stove has to be on the floor"
+  expect said(drawing, :boil, "ana boil") == "Refused: the stove has to be on the floor."
 }
 
 // Returns each thing that went from one square of the floor to another, and which way.
@@ -117,9 +120,11 @@ fn read_things(text: Str) -> List<Thing> {
 }
 
 fn check_spill_is_told(before: Layout, spill: Spill, reason: Str) {
-  (things, rest) = reason.trim_prefix("that would spill ").cut_text(".\nThe tilt would be ")
+  sentences = reason.strip_prefix("Refused: that would spill ") else panic("not a spill")
+  (things, rest) = sentences.cut_text(".\nThe tilt would be ")
   expect read_things(things) == spill.things
-  (degrees, cause) = (rest else "").cut_text(", once ")
+  second = (rest else "").strip_suffix(".") else panic("no full stop")
+  (degrees, cause) = second.cut_text(", once ")
   tilt = spill.blamed().tilt()
   expect read_tilt(degrees) == (tilt.right, tilt.out)
   sliders = cause.map(text => read_things(text.trim_suffix(" had slid"))) else []
@@ -131,7 +136,7 @@ test "a refusal names just what would spill, at what tilt and after which slides
   for morning in scattered_mornings() {
     for action in every_action() {
       _ = morning.after(action) catch refusal {
-        reason = tell(morning, action).text catch refused { refused.reason }
+        reason = tell(attempt(morning, action)) catch refused { explain(refused) }
         match refusal {
           Spill(spill) => {
             check_spill_is_told(morning.layout, spill, reason)
@@ -152,9 +157,9 @@ test "a refusal names just what would spill, at what tilt and after which slides
 test "every slide is told, with its direction, and no other is" {
   for morning in scattered_mornings() {
     for action in every_action() {
-      told = tell(morning, action) catch _ { continue }
-      slid = slides_between(morning.layout, told.morning.layout)
-      expect told.text.lines()[1..].map(line => "{line}")
+      accepted = attempt(morning, action) catch _ { continue }
+      slid = slides_between(morning.layout, accepted.next.layout)
+      expect tell(accepted).lines()[1..].map(line => "{line}")
         == slid.map(((thing, way)) => "The {thing.name} slid {way}!")
     }
   }

@@ -1,6 +1,6 @@
 // Takes each of the player's lines, carries it out, and returns what to print.
 import ./breakfasts
-import ./commands { Count, Mistake, Unplayable }
+import ./commands { Count, LineMistake, Mistake }
 import ./game { Game, Number, is_played }
 import ./help { help }
 import ./hints
@@ -45,7 +45,7 @@ fn reply_to(edit game: Game, line: Str) -> Text? {
   command = commands.parse(line) catch problem {
     return match problem {
       Mistake(mistake) => "{mistake.advice}"
-      Unplayable(unplayable) => "Nothing was played: {unplayable.reason()}."
+      LineMistake(mistake) => mistake.advice()
     }
   }
 

@@ -1,4 +1,4 @@
-import ./chores { Task, cooking_limit, eating_limit }
+import ./chores { Task }
 import ./commands { Mistake }
 import ./help { help }
 import ./introductions
@@ -7,9 +7,8 @@ import ./picture
 import ./progress
 import ./reader { read_screen, too_wide }
 import ./replies { respond }
-import ./samples { action_in, every_action, scattered_mornings, two_moves_from_losing }
-import ./screen
-import ./typing { enter, play, play_each }
+import ./samples { action_in, every_action, scattered_mornings }
+import ./typing { enter, play_each }
 
 fn follow_route(edit game: Game) -> Text {
   route = game.breakfast().route.map(commands.spell).join("; ")
@@ -17,9 +16,15 @@ fn follow_route(edit game: Game) -> Text {
 }
 
 // A game whose one move has somehow led to this morning.
-fn game_at(morning: Morning) -> Game {
+pub fn game_at(morning: Morning) -> Game {
   start = Game.new(1)
   Game { number: 1, now: start.now.advance(morning, start.breakfast()), past: [start.now] }
+}
+
+// Makes a move whose search gives up at once.
+pub fn play_unsure(edit game: Game, line: Str) {
+  next = game.now.advance(game.now.morning.after(action_in(line)), game.breakfast(), limit: 0)
+  game.past.push(replace(edit game.now, next))
 }
 
 test "an action is counted, and is followed by the platform" {
@@ -97,35 +102,6 @@ test "a breakfast begins with its tasks, in order" {
     """)
 }
 
-test "the help gives the real limits" {
-  var game = Game.new(1)
-  text = enter(edit game, "help")
-  expect text.contains("within {cooking_limit}° both ways, and eating within {eating_limit}°.")
-  expect text.lines().last_items(2) == [
-    "  Slides past: stove 6°, water 9°, kettle 8°, oats 7°, mug 6°, bag 12°",
-    "  Spills past: water 14°, kettle 8°, oats 11°, mug 6°, unless it's dry",
-  ]
-}
-
-test "the help covers hints and lost breakfasts" {
-  expect help().contains(each("hint, hint 3", "can't be finished", "can't tell"))
-}
-
-test "the help shows a line of several actions, with the real limit" {
-  expect help().contains("\n  ana take water, ana fill, ana put in\n")
-  expect help().contains("Up to {commands.max_actions} actions")
-}
-
-test "the help doesn't promise that any easing of the slope stops a slide" {
-  var game = Game.new(1)
-  expect play_each(edit game, "ana take kettle; ana left; ana left").contains("12° left")
-
-  // This eases the floor to 8°. That's too steep for the stove, whose slide then starts the water.
-  expect enter(edit game, "ben take bag").contains("The stove slid left!\nThe water slid left!")
-  text = enter(edit game, "help").words().list().join(" ")
-  expect text.contains("the floor is within its limit") and text.contains("one at a time")
-}
-
 test "undo takes back moves, with their slides and tasks" {
   var game = Game.new(each(1..=breakfasts.all.size))
   var earlier = List<Game>()
@@ -173,34 +149,6 @@ test "the list has each breakfast's number, title and par" {
     """
 }
 
-test "each task of the last breakfast is told, and its ending can be undone" {
-  var game = Game.new(5), task_replies = List<Text>()
-  while not game.now.morning.is_finished() {
-    tasks_left = game.now.morning.tasks_left.size
-    hint = enter(edit game, "hint")
-    reply = enter(edit game, hint.lines()[0].trim_prefix("Try: "))
-    if game.now.morning.tasks_left.size < tasks_left { task_replies.push(reply) }
-  }
-
-  expect task_replies.map(reply => "{reply.lines()[0]}") == [
-    "Ben fills the kettle, and doesn't lose a drop.",
-    "Ben holds the kettle over the flame until it sings.",
-    "Ben pours the kettle into the mug, and the steam smells of tea.",
-    "Ana drinks, and can feel all ten fingers again.",
-    "Ana fills the kettle, and doesn't lose a drop.",
-    "Ben holds the kettle over the flame until it sings.",
-    "Ben pours the kettle over the oats, and stirs with a tent peg.",
-    "Ben eats, boots dangling over the clouds.",
-  ]
-
-  expect task_replies[7].ends_with(
-    "\nAna and Ben fold the platform, and climb the last pitch into the sun."
-  )
-  expect enter(edit game, "next") == "This is the last breakfast."
-  expect play_each(edit game, "undo; hint")
-    == "Try: ben eat\nI know a way to finish from here in 1 move."
-}
-
 test "a mistake gets just its advice" {
   (line, advice) = each(
     ("fill", "Say who does it first: ana or ben."),
@@ -214,28 +162,11 @@ test "a mistake gets just its advice" {
   expect enter(edit game, line) == advice
 }
 
-test "a climber who is in the way is named" {
-  var game = Game.new(1)
-  _ = play_each(edit game, "ana take kettle; ana left; ana left")
-  expect enter(edit game, "ana left") == "Refused: Ben would be in the way."
-  expect enter(edit game, "ben right") == "Refused: Ana would be in the way."
-}
-
 test "play begins the breakfast that it names, from any other" {
   var game = Game.new(each(1..=5))
   number = each(1..=5)
   expect enter(edit game, "play {number}").starts_with("Breakfast {number} of 5")
   expect game == Game.new(number)
-}
-
-test "a hint gives the next move and counts the way, on the route or off it" {
-  var game = Game.new(1)
-  expect enter(edit game, "hint")
-    == "Try: ana take water\nI know a way to finish from here in 19 moves."
-  expect play_each(edit game, "ana take water; ben in; ben out; hint")
-    == "Try: ana fill\nI know a way to finish from here in 18 moves."
-  off_route = play_each(edit game, "ben in; ben take oats; hint")
-  expect off_route.contains("I know a way") and not off_route.contains("undo")
 }
 
 test "a player with no action left is told so, and how far to undo" {
@@ -246,36 +177,6 @@ test "a player with no action left is told so, and how far to undo" {
     .starts_with("There's no way on from here.\nTry: undo 1, and then ")
   expect reply.ends_with("\n\nYou're stuck: every action would be refused. Type undo 1 or restart.")
   expect not reply.contains("can't be finished")
-}
-
-// Makes a move whose search gives up at once.
-fn Game.play_unsure(edit self, line: Str) {
-  next = @now.advance(@now.morning.after(action_in(line)), @breakfast(), limit: 0)
-  @past.push(replace(edit @now, next))
-}
-
-test "where the game can't tell, only hint says so, and no undo is advised that lands there" {
-  var game = Game.new(2)
-  known = play_each(edit game, "{two_moves_from_losing}; hint")
-  move = known.lines()[0].trim_prefix("Try: ")
-  game.play_unsure("ana take bag")
-  unsure = "I can't tell whether there's a way on from here.\nTry: undo 1, and then {move}"
-  expect enter(edit game, "hint") == unsure and enter(edit game, "hint 3") == unsure
-  expect enter(edit game, "look").ends_with(screen.draw(game.now.morning))
-
-  expect enter(edit game, "ben put left").ends_with("from here. Type undo 2 or restart.")
-  expect enter(edit game, "hint") == "There's no way on from here.\nTry: undo 2, and then {move}"
-  expect play_each(edit game, "undo; hint") == unsure
-}
-
-test "the undo to a shorter way counts a move where the game couldn't tell" {
-  var game = Game.new(2)
-  _ = play_each(edit game, "ana take kettle; ana in")
-  game.play_unsure("ben take mug")
-  expect enter(edit game, "hint").starts_with("I can't tell")
-    and not enter(edit game, "hint").contains("Shorter")
-  expect play_each(edit game, "ben out; hint")
-    .ends_with("\nShorter: undo 3, and I know a way from there in 18 moves.")
 }
 
 test "the screen says stuck just when every action is refused, and then hint knows no way" {
@@ -291,26 +192,6 @@ test "the screen says stuck just when every action is refused, and then hint kno
   }
 
   expect dead_ends > 0
-}
-
-test "following the hints finishes a breakfast, whatever was done before" (
-  number: Number,
-  wandering: List<Action>,
-) {
-  var game = Game.new(number)
-  for action in wandering { _ = enter(edit game, commands.spell(action)) }
-  if enter(edit game, "hint").cut_text("Try: undo").1 is some(advice) {
-    _ = play_each(edit game, "undo {advice.replace(", and then", ";")}")
-  }
-
-  :way(way) = copy game.now.outlook else panic("no way is known")
-  for _ in 0..way.size {
-    if enter(edit game, "hint").lines()[0].strip_prefix("Try: ") is some(line) {
-      _ = enter(edit game, line)
-    }
-  }
-
-  expect game.now.morning.is_finished()
 }
 
 test "each route fits in 80 columns, as do the welcome and the help" {
@@ -332,45 +213,6 @@ test "the reply to any action fits in 80 columns, wherever things are" {
       expect too_wide(enter(edit game, commands.spell(action))) == []
     }
   }
-}
-
-test "a refusal names no slide if the same things would spill without it" {
-  var game = Game.new(5)
-  _ = play(edit game, "ben out")
-  expect enter(edit game, "ben out")
-    == "Refused: that would spill the water.\nThe tilt would be 2° right and 18° out."
-  _ = play_each(edit game, "play 4; ana out")
-  expect enter(edit game, "ana out")
-    == "Refused: that would spill the water.\nThe tilt would be 1° left and 16° out."
-}
-
-test "a refusal names a slide that spills something, even if something else would spill anyway" {
-  var game = Game.new(5)
-  _ = play(edit game, "ben out")
-  expect enter(edit game, "ana take bag") == """
-    Refused: that would spill the water.
-    The tilt would be 2° right and 15° out, once the kettle had slid.
-    """
-
-  _ = play_each(edit game, """
-    play 3; ben take kettle; ben in; ben put out; ben take water; ana take bag; ana left; ben fill;
-    ana put in; ana right
-    """)
-
-  expect enter(edit game, "ana right") == """
-    Refused: that would spill the water and the kettle.
-    The tilt would be 16° right and 4° in, once the oats had slid.
-    """
-}
-
-test "a long refusal is wrapped, and loses no word" {
-  var game = Game.new(5)
-  _ = play_each(edit game, "ben left; ana left")
-  expect enter(edit game, "ben out") == """
-    Refused: that would spill the water.
-    The tilt would be 17° left and 10° out, once the stove, the kettle and the oats
-    had slid.
-    """
 }
 
 test "the ending fits in 80 columns after ten thousand moves" {

@@ -1,11 +1,11 @@
-// Follows the help's own words about slides, and holds the game to what they lead a player to
-// expect.
+import ./chores { cooking_limit, eating_limit }
+import ./commands
 import ./game { Game }
 import ./layout { Layout, Thing }
 import ./moves
 import ./samples { every_action, scattered_mornings }
 import ./slides { Slide }
-import ./typing { enter }
+import ./typing { enter, play_each }
 
 // What the help says stops a slide, and each thing's limit, in the order that it lists them.
 data Promise { reasons: List<Text>, limits: List<(Thing, Int)> }
@@ -38,6 +38,8 @@ fn applies(reason: Str, now: Layout, thing: Thing, limit: Int, slide: Slide) -> 
   }
 }
 
+// Follows the help's own words about slides, and holds the game to what they lead a player to
+// expect.
 test "a thing with arrows slides just when the help says that it will" {
   promise = read_help()
   for morning in scattered_mornings() {
@@ -55,4 +57,33 @@ test "a thing with arrows slides just when the help says that it will" {
       expect next.layout == expected
     }
   }
+}
+
+test "the help gives the real limits" {
+  var game = Game.new(1)
+  text = enter(edit game, "help")
+  expect text.contains("within {cooking_limit}° both ways, and eating within {eating_limit}°.")
+  expect text.lines().last_items(2) == [
+    "  Slides past: stove 6°, water 9°, kettle 8°, oats 7°, mug 6°, bag 12°",
+    "  Spills past: water 14°, kettle 8°, oats 11°, mug 6°, unless it's dry",
+  ]
+}
+
+test "the help covers hints and lost breakfasts" {
+  expect help().contains(each("hint, hint 3", "can't be finished", "can't tell"))
+}
+
+test "the help shows a line of several actions, with the real limit" {
+  expect help().contains("\n  ana take water, ana fill, ana put in\n")
+  expect help().contains("Up to {commands.max_actions} actions")
+}
+
+test "the help doesn't promise that any easing of the slope stops a slide" {
+  var game = Game.new(1)
+  expect play_each(edit game, "ana take kettle; ana left; ana left").contains("12° left")
+
+  // This eases the floor to 8°. That's too steep for the stove, whose slide then starts the water.
+  expect enter(edit game, "ben take bag").contains("The stove slid left!\nThe water slid left!")
+  text = enter(edit game, "help").words().list().join(" ")
+  expect text.contains("the floor is within its limit") and text.contains("one at a time")
 }

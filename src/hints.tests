@@ -1,11 +1,14 @@
 // Holds hints to their rules, going only by what's printed.
 import random
 import ./breakfasts
+import ./game { Number, play_unsure }
 import ./morning { Morning }
 import ./samples {
   actions_in, after_all, least_count, one_move_from_losing, reachable_from, stops_of,
+  two_moves_from_losing,
 }
-import ./typing { play, play_each }
+import ./screen
+import ./typing { enter, play, play_each }
 
 data Hint { move: Text, count: Int }
 
@@ -29,6 +32,16 @@ fn follow_hints(edit sitting: Game) -> List<Hint> {
     followed.push(hint)
     if play(edit sitting, hint.move).contains("Breakfast is over") { return followed }
   }
+}
+
+test "a hint gives the next move and counts the way, on the route or off it" {
+  var game = Game.new(1)
+  expect enter(edit game, "hint")
+    == "Try: ana take water\nI know a way to finish from here in 19 moves."
+  expect play_each(edit game, "ana take water; ben in; ben out; hint")
+    == "Try: ana fill\nI know a way to finish from here in 18 moves."
+  off_route = play_each(edit game, "ben in; ben take oats; hint")
+  expect off_route.contains("I know a way") and not off_route.contains("undo")
 }
 
 test "hints from the start play par's route, and count down by one" {
@@ -148,6 +161,50 @@ test "the advised undo clears the warning, and brings back the same hint" {
     == "There's no way on from here.\nTry: undo 2, and then {move}"
   expect not play(edit sitting, "undo 2").contains("restart")
   expect play(edit sitting, "hint") == before
+}
+
+test "where the game can't tell, only hint says so, and no undo is advised that lands there" {
+  var game = Game.new(2)
+  known = play_each(edit game, "{two_moves_from_losing}; hint")
+  move = known.lines()[0].trim_prefix("Try: ")
+  play_unsure(edit game, "ana take bag")
+  unsure = "I can't tell whether there's a way on from here.\nTry: undo 1, and then {move}"
+  expect enter(edit game, "hint") == unsure and enter(edit game, "hint 3") == unsure
+  expect enter(edit game, "look").ends_with(screen.draw(game.now.morning))
+
+  expect enter(edit game, "ben put left").ends_with("from here. Type undo 2 or restart.")
+  expect enter(edit game, "hint") == "There's no way on from here.\nTry: undo 2, and then {move}"
+  expect play_each(edit game, "undo; hint") == unsure
+}
+
+test "the undo to a shorter way counts a move where the game couldn't tell" {
+  var game = Game.new(2)
+  _ = play_each(edit game, "ana take kettle; ana in")
+  play_unsure(edit game, "ben take mug")
+  expect enter(edit game, "hint").starts_with("I can't tell")
+    and not enter(edit game, "hint").contains("Shorter")
+  expect play_each(edit game, "ben out; hint")
+    .ends_with("\nShorter: undo 3, and I know a way from there in 18 moves.")
+}
+
+test "following the hints finishes a breakfast, whatever was done before" (
+  number: Number,
+  wandering: List<Action>,
+) {
+  var game = Game.new(number)
+  for action in wandering { _ = enter(edit game, commands.spell(action)) }
+  if enter(edit game, "hint").cut_text("Try: undo").1 is some(advice) {
+    _ = play_each(edit game, "undo {advice.replace(", and then", ";")}")
+  }
+
+  :way(way) = copy game.now.outlook else panic("no way is known")
+  for _ in 0..way.size {
+    if enter(edit game, "hint").lines()[0].strip_prefix("Try: ") is some(line) {
+      _ = enter(edit game, line)
+    }
+  }
+
+  expect game.now.morning.is_finished()
 }
 
 // A moment of a sitting, as the test keeps track of it.

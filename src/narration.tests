@@ -1,9 +1,11 @@
 import ./attempts { attempt }
 import ./chores { Task }
+import ./game { Game }
 import ./morning { Morning, Spill }
 import ./picture
 import ./reader { read_tilt }
 import ./samples { actions_in, every_action, scattered_mornings }
+import ./typing { enter, play, play_each }
 
 // Plays the script, and returns what's said of its last action, or of the first refusal.
 fn said(drawing: Str, chore: Chore, script: Str) -> Text {
@@ -87,6 +89,80 @@ test "a task isn't done on a stove that's held" {
     """
 
   expect said(drawing, :boil, "ana boil") == "Refused: the stove has to be on the floor."
+}
+
+test "a climber who is in the way is named" {
+  var game = Game.new(1)
+  _ = play_each(edit game, "ana take kettle; ana left; ana left")
+  expect enter(edit game, "ana left") == "Refused: Ben would be in the way."
+  expect enter(edit game, "ben right") == "Refused: Ana would be in the way."
+}
+
+test "a refusal names no slide if the same things would spill without it" {
+  var game = Game.new(5)
+  _ = play(edit game, "ben out")
+  expect enter(edit game, "ben out")
+    == "Refused: that would spill the water.\nThe tilt would be 2° right and 18° out."
+  _ = play_each(edit game, "play 4; ana out")
+  expect enter(edit game, "ana out")
+    == "Refused: that would spill the water.\nThe tilt would be 1° left and 16° out."
+}
+
+test "a refusal names a slide that spills something, even if something else would spill anyway" {
+  var game = Game.new(5)
+  _ = play(edit game, "ben out")
+  expect enter(edit game, "ana take bag") == """
+    Refused: that would spill the water.
+    The tilt would be 2° right and 15° out, once the kettle had slid.
+    """
+
+  _ = play_each(edit game, """
+    play 3; ben take kettle; ben in; ben put out; ben take water; ana take bag; ana left; ben fill;
+    ana put in; ana right
+    """)
+
+  expect enter(edit game, "ana right") == """
+    Refused: that would spill the water and the kettle.
+    The tilt would be 16° right and 4° in, once the oats had slid.
+    """
+}
+
+test "a long refusal is wrapped, and loses no word" {
+  var game = Game.new(5)
+  _ = play_each(edit game, "ben left; ana left")
+  expect enter(edit game, "ben out") == """
+    Refused: that would spill the water.
+    The tilt would be 17° left and 10° out, once the stove, the kettle and the oats
+    had slid.
+    """
+}
+
+test "each task of the last breakfast is told, and its ending can be undone" {
+  var game = Game.new(5), task_replies = List<Text>()
+  while not game.now.morning.is_finished() {
+    tasks_left = game.now.morning.tasks_left.size
+    hint = enter(edit game, "hint")
+    reply = enter(edit game, hint.lines()[0].trim_prefix("Try: "))
+    if game.now.morning.tasks_left.size < tasks_left { task_replies.push(reply) }
+  }
+
+  expect task_replies.map(reply => "{reply.lines()[0]}") == [
+    "Ben fills the kettle, and doesn't lose a drop.",
+    "Ben holds the kettle over the flame until it sings.",
+    "Ben pours the kettle into the mug, and the steam smells of tea.",
+    "Ana drinks, and can feel all ten fingers again.",
+    "Ana fills the kettle, and doesn't lose a drop.",
+    "Ben holds the kettle over the flame until it sings.",
+    "Ben pours the kettle over the oats, and stirs with a tent peg.",
+    "Ben eats, boots dangling over the clouds.",
+  ]
+
+  expect task_replies[7].ends_with(
+    "\nAna and Ben fold the platform, and climb the last pitch into the sun."
+  )
+  expect enter(edit game, "next") == "This is the last breakfast."
+  expect play_each(edit game, "undo; hint")
+    == "Try: ben eat\nI know a way to finish from here in 1 move."
 }
 
 // Returns each thing that went from one square of the floor to another, and which way.

@@ -4,7 +4,6 @@ import ./help { help }
 import ./introductions
 import ./layout { Thing }
 import ./picture
-import ./progress
 import ./reader { read_screen, too_wide }
 import ./replies { respond }
 import ./samples { action_in, every_action, scattered_mornings }
@@ -58,14 +57,7 @@ test "a longer way is told the par" {
     .contains("over in 21 moves, and nothing was spilled. It can be done in 19.")
 }
 
-test "a way that's a move shorter than the route beats par" {
-  var game = Game.new(1)
-  _ = follow_route(edit game)
-  _ = game.past.pop()
-  expect progress.view(game).contains("over in 18 moves, and nothing was spilled. That beats par!")
-}
-
-test "par can really be beaten in the last two breakfasts" {
+test "par can be beaten in the last two breakfasts, by two moves and by one" {
   var game = Game.new(4)
   expect play_each(edit game, """
     ana take mug; ana right; ben in; ana pass; ben left; ana take oats; ben left; ben put in;

@@ -63,7 +63,7 @@ test "the usage fits in 80 columns" with scenarios {
   })
 }
 
-test "all that the program prints fits in 80 columns, however it's started and whatever is typed" (
+test "however it's played, only the list of what wasn't played is wider than 80 columns" (
   lines: List<Text>,
 ) with scenarios {
   with_game(() => {

@@ -1,5 +1,6 @@
 // Types at the game for the other tests. In all of them, a comma is only ever typed to the game, as
 // part of one line. A script puts semicolons between lines that are typed separately.
+import ./commands
 import ./game { Game }
 import ./replies { respond }
 
@@ -21,4 +22,10 @@ pub fn play_each(edit game: Game, script: Str) -> Text {
   var reply = ""
   for line in script.split(';') { reply = play(edit game, line) }
   reply
+}
+
+// Plays par's route, one move to a line, and returns the last reply.
+pub fn follow_route(edit game: Game) -> Text {
+  route = game.breakfast().route.map(commands.spell).join("; ")
+  play_each(edit game, route)
 }

@@ -6,8 +6,8 @@ import ./morning { Action, Morning }
 import ./narration
 import ./position { Position }
 import ./progress
-import ./screen
 import ./slides { anything_slid }
+import ./width { fit }
 
 // Why an action wasn't played.
 type Stop = refused(Refusal) | unwarned(List<Slider>)
@@ -17,7 +17,8 @@ pub fn act(edit game: Game, action: Action) -> Text {
   "{narration.tell(accepted)}\n\n{progress.view(game)}"
 }
 
-// Plays the actions until one can't be, and shows just the position that's reached.
+// Plays the actions until one can't be, and shows just the position that's reached. The reply is
+// already wrapped, apart from "Not played", which stays on one line so that it can be typed back.
 pub fn act_in_turn(edit game: Game, actions: [Action]) -> Text {
   claim is_played_in_turn(old game, game, actions)
 
@@ -27,14 +28,14 @@ pub fn act_in_turn(edit game: Game, actions: [Action]) -> Text {
 
     accepted = make_move(edit game, action, is_on_screen: made == 0) catch stop {
       rest = actions[made..].map(commands.spell).join(", ")
-      ending = "{stop.explain()}\n{screen.not_played}{rest}"
-      return if made == 0 { ending } else { "{accounts}{ending}\n\n{progress.view(game)}" }
+      told = "{fit(accounts + stop.explain())}\nNot played: {rest}"
+      return if made == 0 { told } else { "{told}\n\n{fit(progress.view(game))}" }
     }
 
     accounts.add("{narration.tell(accepted)}\n")
   }
 
-  "{accounts}\n{progress.view(game)}"
+  fit("{accounts}\n{progress.view(game)}")
 }
 
 // Only a screen warns of slides, so nothing may slide from a position that the player hasn't been

@@ -4,7 +4,6 @@ import ./breakfasts
 import ./player { Player }
 import ./reader { read_screen, too_wide }
 import ./samples { every_action, stops_of, two_moves_from_losing }
-import ./screen { fit }
 import ./typing { enter }
 
 fn look(edit sitting: Game) -> Text { enter(edit sitting, "look") }

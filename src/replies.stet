@@ -8,7 +8,7 @@ import ./introductions
 import ./lines { is_played_in_turn }
 import ./position
 import ./progress { move_count_text }
-import ./screen
+import ./width { fit }
 
 // Returns the reply, or none if the player has quit.
 pub fn respond(edit game: Game, line: Str) -> Text? {
@@ -38,30 +38,28 @@ pub fn respond(edit game: Game, line: Str) -> Text? {
   claim (result is none) == (commands.parse(line) returns :quit)
 
   proof position.hinted_move_is_accepted(game.now)
-  screen.fit(try reply_to(edit game, line))
-}
-
-fn reply_to(edit game: Game, line: Str) -> Text? {
   command = commands.parse(line) catch problem {
     return match problem {
-      Mistake(mistake) => "{mistake.advice}"
-      LineMistake(mistake) => mistake.advice()
+      Mistake(mistake) => fit(mistake.advice)
+      LineMistake(mistake) => fit(mistake.advice())
     }
   }
 
-  match command {
+  reply = match command {
     :act(action) => lines.act(edit game, action)
-    :act_in_turn(actions) => lines.act_in_turn(edit game, actions)
+    :act_in_turn(actions) => return lines.act_in_turn(edit game, actions)  // already wrapped
     :look => progress.view(game)
     :undo(count) => undo(edit game, count)
     :hint(count) => hints.hint(game, count)
     :restart => begin(edit game, game.number)
     :list => introductions.breakfast_list()
-    :play(number) => begin(edit game, Number.of(number) else return "{Mistake.no_breakfast.advice}")
-    :next => begin(edit game, Number.of(game.number + 1) else return "This is the last breakfast.")
+    :play(number) => begin_chosen(edit game, number)
+    :next => begin_next(edit game)
     :help => help()
-    :quit => none
+    :quit => return none
   }
+
+  fit(reply)
 }
 
 fn undo(edit game: Game, count: Count) -> Text {
@@ -69,6 +67,16 @@ fn undo(edit game: Game, count: Count) -> Text {
   if count > game.past.size { return "You've only made {move_count_text(game.past.size)}." }
   game.undo(count)
   "Took back {move_count_text(count)}.\n\n{progress.view(game)}"
+}
+
+fn begin_chosen(edit game: Game, chosen: Int) -> Text {
+  number = Number.of(chosen) else return "{Mistake.no_breakfast.advice}"
+  begin(edit game, number)
+}
+
+fn begin_next(edit game: Game) -> Text {
+  number = Number.of(game.number + 1) else return "This is the last breakfast."
+  begin(edit game, number)
 }
 
 fn begin(edit game: Game, number: Number) -> Text {

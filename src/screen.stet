@@ -1,16 +1,12 @@
 // Draws a morning: the platform, its tilt, what's at risk and the next task.
-import unicode/wrapping
 import ./chores { Chore, Task }
 import ./layout { Climber, Layout, Thing }
 import ./morning { Morning }
 import ./platform { Direction, Square, Tilt, half_depth, half_width }
 import ./slides
+import ./width { max_columns }
 
-const max_columns = 80
 const cell_width = 12
-
-// The player types back what follows this heading, so its line is never wrapped.
-pub const not_played = "Not played: "
 
 // The gauges go as far as the steadiest thing can tilt without spilling.
 const gauge_reach = 14
@@ -127,18 +123,6 @@ fn listed(heading: Str, items: [Text]) -> Text {
   }
 
   full_lines + line
-}
-
-// Wraps each line that's too wide at its spaces, unless it's the list of what wasn't played. The
-// others keep their spacing.
-pub fn fit(text: Str) -> Text {
-  text.split('\n')
-    .map(line => if line.char_count() <= max_columns or line.starts_with(not_played) {
-      "{line}"
-    } else {
-      wrapping.at_spaces(line, F64(max_columns), word => F64(word.char_count())).join("\n")
-    })
-    .join("\n")
 }
 
 pub fn task_title(task: Task) -> Text {

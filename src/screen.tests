@@ -153,10 +153,3 @@ test "each task is shown with what to type and what it needs" {
   expect shown(Task { chore: :eat, climber: :ana }) == "Ana eats (type: ana eat) Hold the oats"
   expect shown(Task { chore: :drink, climber: :ben }) == "Ben drinks (type: ben drink) Hold the mug"
 }
-
-test "only a line of more than 80 columns is wrapped" {
-  full = "{"°".repeat(77)}  a"
-  expect fit("  indented\n\n{full}\n") == "  indented\n\n{full}\n"
-  expect fit("{full}b") == "{"°".repeat(77)} ab"
-  expect fit("{full}bc") == "{"°".repeat(77)}\nabc"
-}

@@ -31,10 +31,7 @@ pub type Hindrance = not_holding(Thing) | stove_is_held | too_steep(Chore)
 // Returns the layout after the chore. The order of a breakfast's tasks has to ensure that there's
 // enough to pour or swallow.
 pub fn perform(before: Layout, climber: Climber, chore: Chore) -> Layout {
-  claim if succeeds {
-    is_level(before, if chore is :eat | :drink { 5 } else { 2 })
-  }
-
+  claim if succeeds { is_level_for(before, chore) }
   claim if succeeds { is_at_hand(before, climber, chore) }
   claim if before.is_tidy() and can_perform(before, climber, chore) { succeeds }
   claim if succeeds { is_served(before, result, climber, chore) }
@@ -65,8 +62,13 @@ pub fn perform(before: Layout, climber: Climber, chore: Chore) -> Layout {
 }
 
 pub spec fn can_perform(layout: Layout, climber: Climber, chore: Chore) -> Bool {
-  is_at_hand(layout, climber, chore)
-    and is_level(layout, if chore is :eat | :drink { 5 } else { 2 })
+  is_at_hand(layout, climber, chore) and is_level_for(layout, chore)
+}
+
+// This doesn't read `cooking_limit`, `eating_limit` or the table of chores, so that a slip in those
+// is caught by the claims.
+pub spec fn is_level_for(layout: Layout, chore: Chore) -> Bool {
+  is_level(layout, if chore is :eat | :drink { 5 } else { 2 })
 }
 
 // The climber holds what the chore needs, and is next to whatever they pour it into or heat it on.

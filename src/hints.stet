@@ -35,6 +35,7 @@ fn shortcut_text(game: Game) -> Text {
 
 // Returns none unless a way is known here, and undo can reach one that's much shorter.
 fn shortcut(game: Game) -> Landing? {
+  // This doesn't read `min_saving`, so that a slip in one is caught by the other.
   claim (result is not none)
     == (game.now.outlook is :way(here) and any earlier in game.past {
       earlier.outlook is :way(there) and there.size <= here.size - 10

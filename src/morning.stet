@@ -1,6 +1,6 @@
 // A breakfast in progress. Every action goes through `Morning.after`.
-import ./chores { Chore, Hindrance, Task, can_perform, is_at_hand, total_portions }
-import ./layout { Climber, Layout, Thing, is_level, would_spill }
+import ./chores { Chore, Hindrance, Task, can_perform, is_at_hand, is_level_for, total_portions }
+import ./layout { Climber, Layout, Thing, would_spill }
 import ./moves { Move, Obstacle, can_make, goes_a_square_at_most, is_handled }
 import ./platform { Direction }
 import ./slides { anything_slid, slid_as_warned }
@@ -92,7 +92,7 @@ pub fn Morning.after(self, action: Action) -> Morning {
       and @tasks_left[0].chore == chore
       and @tasks_left[0].climber != action.climber.partner()
       and is_at_hand(@layout, action.climber, chore)
-      and is_level(@layout, if chore is :eat | :drink { 5 } else { 2 })
+      and is_level_for(@layout, chore)
   }
 
   task = @tasks_left.first() else fail OutOfTurn.finished

@@ -128,11 +128,9 @@ pub const all: List<Breakfast> = [
 fn arrange(tasks: [Task], drawing: Str) -> Morning { Morning.new(picture.parse(drawing), tasks) }
 
 fn parse_route(text: Str) -> List<Action> {
-  text.lines().flat_map(line => line.split(',').map(step => {
-    command = commands.parse(step) catch _ { panic("a route has a mistake in it") }
-    :act(action) = command else panic("a route can only have actions")
-    action
-  }))
+  text.lines().flat_map(line => {
+    commands.parse_actions(line) catch _ { panic("a route has a mistake in it") }
+  })
 }
 
 // Returns the rest of the route from each morning that it passes through.

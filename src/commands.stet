@@ -44,10 +44,11 @@ pub fn LineMistake.advice(self) -> Text {
 }
 
 pub fn parse(line: Str) -> Command {
-  if line.has(',') { :act_in_turn(parse_parts(line)) } else { parse_single(line) }
+  if line.has(',') { :act_in_turn(parse_actions(line)) } else { parse_single(line) }
 }
 
-fn parse_parts(line: Str) -> List<Action> {
+// Reads one action, or several with commas between them.
+pub fn parse_actions(line: Str) -> List<Action> {
   if line.count(",") + 1 > max_actions { fail LineMistake.too_many_parts }
   var actions = List<Action>()
   for part in line.split(',') {

@@ -5,7 +5,7 @@ import ./layout { Climber, Layout, Thing }
 import ./morning { Action, Morning, OutOfTurn, Spill }
 import ./moves { Obstacle }
 import ./platform { Direction, Tilt }
-import ./slides
+import ./slides { anything_slid, slid_as_warned }
 
 pub data Accepted { action: Action, before: Layout, next: Morning, sliders: List<Slider> }
 
@@ -20,6 +20,9 @@ pub type Refusal =
 
 pub fn attempt(morning: Morning, action: Action) -> Accepted {
   claim if morning.after(action) returns next { succeeds and result.next == next } else { fails }
+  claim if succeeds {
+    result.sliders.is_empty() != anything_slid(morning.layout, result.next.layout)
+  }
 
   before = morning.layout
   next = morning.after(action) catch problem {
@@ -40,6 +43,8 @@ pub fn attempt(morning: Morning, action: Action) -> Accepted {
 // No action takes a thing from one square of the floor to another, so one that has reached the
 // square that it was warned of has slid.
 fn sliders_between(before: Layout, after: Layout) -> List<Slider> {
+  claim result.is_empty() == every thing: Thing { not slid_as_warned(before, after, thing) }
+
   Thing.all.filter_map(thing => {
     slide = try slides.threat(before, thing)
     if after.item(thing).place != :floor(slide.to) { return none }

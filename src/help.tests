@@ -11,8 +11,8 @@ import ./typing { enter, play_each }
 data Promise { reasons: List<Text>, limits: List<(Thing, Int)> }
 
 fn read_help() -> Promise {
-  var sitting = Game.new(1)
-  text = enter(edit sitting, "help").words().list().join(" ")
+  var game = Game.new(1)
+  text = enter(edit game, "help").words().list().join(" ")
   reasons = between(text, "after your next action, unless ", ".").trim_prefix("by then ")
   Promise {
     reasons: reasons.split_text(", ").map(reason => "{reason.trim_prefix("or ")}"),

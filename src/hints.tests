@@ -1,4 +1,4 @@
-// Holds hints to their rules, going only by what's printed.
+// Holds hints to their rules, going by what's printed.
 import random
 import ./breakfasts
 import ./game { Number, play_unsure }
@@ -19,18 +19,18 @@ fn read_hint(reply: Str) -> Hint? {
   Hint { move: try first.strip_prefix("Try: "), count: try count.cut(' ').0.to_int() }
 }
 
-fn known_hint(edit sitting: Game) -> Hint {
-  read_hint(play(edit sitting, "hint")) else panic("no way is known")
+fn known_hint(edit game: Game) -> Hint {
+  read_hint(play(edit game, "hint")) else panic("no way is known")
 }
 
 // Follows hints to the finish, and returns them.
-fn follow_hints(edit sitting: Game) -> List<Hint> {
+fn follow_hints(edit game: Game) -> List<Hint> {
   var followed = List<Hint>()
   loop {
-    hint = known_hint(edit sitting)
+    hint = known_hint(edit game)
     expect hint.count >= 1 and followed.all(earlier => hint.count < earlier.count)
     followed.push(hint)
-    if play(edit sitting, hint.move).contains("Breakfast is over") { return followed }
+    if play(edit game, hint.move).contains("Breakfast is over") { return followed }
   }
 }
 
@@ -46,50 +46,50 @@ test "a hint gives the next move and counts the way, on the route or off it" {
 
 test "hints from the start play par's route, and count down by one" {
   (number, par) = each((1, 19), (2, 19), (3, 20), (4, 26), (5, 34))
-  var sitting = Game.new(number)
-  hints = follow_hints(edit sitting)
+  var game = Game.new(number)
+  hints = follow_hints(edit game)
   expect hints.map(hint => hint.move) == breakfasts.all[number - 1].route.map(commands.spell)
   expect hints.map(hint => hint.count) == List.filled_by(par, done => par - done)
-  expect play(edit sitting, "look").contains("That's par.")
+  expect play(edit game, "look").contains("That's par.")
 }
 
 test "hint with a number shows that many moves, or all that there are" {
-  var sitting = Game.new(1)
-  expect play(edit sitting, "hint 3") == """
+  var game = Game.new(1)
+  expect play(edit game, "hint 3") == """
     Try: ana take water
     Then: ana fill
     Then: ana put in
     I know a way to finish from here in 19 moves.
     """
 
-  expect play(edit sitting, "hint 1") == play(edit sitting, "hint")
-  expect play(edit sitting, "hint 9223372036854775807").lines().size == 20
+  expect play(edit game, "hint 1") == play(edit game, "hint")
+  expect play(edit game, "hint 9223372036854775807").lines().size == 20
 }
 
 test "anything else after hint gets the advice on how to type it" {
-  var sitting = Game.new(1)
-  expect play(edit sitting, each("hint 0", "hint oats", "hint 1 2"))
+  var game = Game.new(1)
+  expect play(edit game, each("hint 0", "hint oats", "hint 1 2"))
     == "Type hint by itself, or with a number of moves, as in: hint 3."
 }
 
 test "within four moves of a finish, the count is the fewest" {
-  var sitting = Game.new(1)
-  _ = play_each(edit sitting, """
+  var game = Game.new(1)
+  _ = play_each(edit game, """
     ben in; ben take oats; ana take water; ana left; ben right; ben out; ben put left; ana fill;
     ana put out; ana take kettle; ana boil; ben take kettle; ben stir; ben put in; ben take oats
     """)
 
-  hint = known_hint(edit sitting)
+  hint = known_hint(edit game)
   expect hint.move is "ana take oats" | "ben pass" and hint.count == 4
-  _ = play_each(edit sitting, "ana take oats; ana eat; ben take oats")
-  expect play(edit sitting, each("hint", "hint 5"))
+  _ = play_each(edit game, "ana take oats; ana eat; ben take oats")
+  expect play(edit game, each("hint", "hint 5"))
     == "Try: ben eat\nI know a way to finish from here in 1 move."
 }
 
 test "a step off par's route costs no more than the step back" {
-  var sitting = Game.new(5)
-  _ = play(edit sitting, "ben take kettle")
-  expect follow_hints(edit sitting)[0].count <= 35
+  var game = Game.new(5)
+  _ = play(edit game, "ben take kettle")
+  expect follow_hints(edit game)[0].count <= 35
 }
 
 fn shorter(undos: Int, count: Int) -> Text {
@@ -97,36 +97,36 @@ fn shorter(undos: Int, count: Int) -> Text {
 }
 
 test "a hint points to a much shorter way, which the undo then gives" {
-  var sitting = Game.new(2)
+  var game = Game.new(2)
   ending = """
     I know a way to finish from here in 90 moves.
     Shorter: undo 2, and I know a way from there in 18 moves.
     """
 
-  expect play_each(edit sitting, "ana take kettle; ana in; ben take mug; hint")
+  expect play_each(edit game, "ana take kettle; ana in; ben take mug; hint")
     == "Try: ben out\n{ending}"
-  expect play(edit sitting, "hint 2") == "Try: ben out\nThen: ben put left\n{ending}"
-  expect play_each(edit sitting, "undo 2; hint")
+  expect play(edit game, "hint 2") == "Try: ben out\nThen: ben put left\n{ending}"
+  expect play_each(edit game, "undo 2; hint")
     == "Try: ben right\nI know a way to finish from here in 18 moves."
 }
 
 test "of equally short ways, the one with the fewest undos is advised" {
-  var sitting = Game.new(2), counts = List<Int>()
+  var game = Game.new(2), counts = List<Int>()
   for line in ["ana take kettle", "ana in", "ana out", "ana in", "ben take mug"] {
-    _ = play(edit sitting, line)
-    counts.push(known_hint(edit sitting).count)
+    _ = play(edit game, line)
+    counts.push(known_hint(edit game).count)
   }
 
   expect counts == [18, 19, 18, 19, 90]
-  expect play(edit sitting, "hint").ends_with(shorter(2, 18))
+  expect play(edit game, "hint").ends_with(shorter(2, 18))
 }
 
 test "a way that's 10 moves shorter is pointed to, and one that's 9 shorter isn't" {
-  var sitting = Game.new(1)
-  expect play_each(edit sitting, "ana take water; ben right; ben take kettle; hint")
+  var game = Game.new(1)
+  expect play_each(edit game, "ana take water; ben right; ben take kettle; hint")
     .ends_with("from here in 28 moves.\n{shorter(2, 18)}")
   expect play_each(
-    edit sitting,
+    edit game,
     "{each("restart", "undo 3")}; ana take stove; ben right; ben out; hint",
   ).ends_with("from here in 28 moves.")
 }
@@ -136,31 +136,31 @@ fn warning(undos: Int) -> Text {
 }
 
 test "the move that loses a breakfast is warned of at once, and play goes on" {
-  var sitting = Game.new(5)
+  var game = Game.new(5)
   for line in ["ben take kettle", "ben left", "ben put out", "ana take bag"] {
-    expect not play(edit sitting, line).contains("restart")
+    expect not play(edit game, line).contains("restart")
   }
 
-  var follower = copy sitting
+  var follower = copy game
   _ = follow_hints(edit follower)
-  expect play(edit sitting, "ana in").ends_with(warning(1))
-  expect play(edit sitting, "look").ends_with(warning(1))
-  expect play(edit sitting, "ana out").ends_with(warning(2))
-  expect play(edit sitting, "undo").ends_with(warning(1))
+  expect play(edit game, "ana in").ends_with(warning(1))
+  expect play(edit game, "look").ends_with(warning(1))
+  expect play(edit game, "ana out").ends_with(warning(2))
+  expect play(edit game, "undo").ends_with(warning(1))
 }
 
 test "the advised undo clears the warning, and brings back the same hint" {
-  var sitting = Game.new(2)
-  expect not play_each(edit sitting, one_move_from_losing).contains("restart")
-  before = play(edit sitting, "hint")
-  move = known_hint(edit sitting).move
+  var game = Game.new(2)
+  expect not play_each(edit game, one_move_from_losing).contains("restart")
+  before = play(edit game, "hint")
+  move = known_hint(edit game).move
 
-  expect play(edit sitting, "ben put left").ends_with(warning(1))
-  expect play(edit sitting, "ben take mug").ends_with(warning(2))
-  expect play(edit sitting, each("hint", "hint 3"))
+  expect play(edit game, "ben put left").ends_with(warning(1))
+  expect play(edit game, "ben take mug").ends_with(warning(2))
+  expect play(edit game, each("hint", "hint 3"))
     == "There's no way on from here.\nTry: undo 2, and then {move}"
-  expect not play(edit sitting, "undo 2").contains("restart")
-  expect play(edit sitting, "hint") == before
+  expect not play(edit game, "undo 2").contains("restart")
+  expect play(edit game, "hint") == before
 }
 
 test "where the game can't tell, only hint says so, and no undo is advised that lands there" {
@@ -212,7 +212,7 @@ data Visit { morning: Morning, reply: Text }
 
 // The last visit's hint has this count. It has to point to the latest of the smallest counts that
 // were shown, just if that's 10 or more below it.
-fn check_shorter(sitting: Game, visits: [Visit], count: Int) {
+fn check_shorter(game: Game, visits: [Visit], count: Int) {
   advice = visits[visits.size - 1].reply.lines()[2..].join("\n")
   counts = visits.reversed().map(visit => read_hint(visit.reply)?.count)
   least = counts.filter_map(shown => shown).min() else panic("no way")
@@ -223,25 +223,25 @@ fn check_shorter(sitting: Game, visits: [Visit], count: Int) {
 
   undos = counts.find(least) else panic("no such count")
   expect advice == shorter(undos, least)
-  var undoer = copy sitting
+  var undoer = copy game
   expect play(edit undoer, "hint 3").ends_with(advice)
   _ = play(edit undoer, "undo {undos}")
   expect known_hint(edit undoer).count == least
 }
 
 // Checks the screen and the hint of the last visit.
-fn check_visit(sitting: Game, visits: [Visit], stops: [Morning]) {
+fn check_visit(game: Game, visits: [Visit], stops: [Morning]) {
   here = visits[visits.size - 1]
   if here.morning.is_finished() {
     expect here.reply == "There's nothing left to do but the washing up."
     return
   }
 
-  var follower = copy sitting
+  var follower = copy game
   view = play(edit follower, "look")
   if read_hint(here.reply) is some(hint) {
     expect not view.contains("restart")
-    check_shorter(sitting, visits, hint.count)
+    check_shorter(game, visits, hint.count)
     if least_count(here.morning, stops) is some(least) { expect hint.count <= least }
     if not play(edit follower, hint.move).contains("Breakfast is over") {
       expect 1 <= known_hint(edit follower).count < hint.count
@@ -262,8 +262,8 @@ test "hints and warnings keep their rules in random play, mixed with hinted move
   set_time_limit(120s)
   number = each(1..=breakfasts.all.size)
   stops = stops_of(breakfasts.all[number - 1])
-  var sitting = Game.new(number), rng = random.new(each(1, 2))
-  var visits: List<Visit> = [Visit { morning: stops[0], reply: play(edit sitting, "hint") }]
+  var game = Game.new(number), rng = random.new(each(1, 2))
+  var visits: List<Visit> = [Visit { morning: stops[0], reply: play(edit game, "hint") }]
   for _ in 0..200 {
     here = visits[visits.size - 1]
     options = here.morning.options()
@@ -271,7 +271,7 @@ test "hints and warnings keep their rules in random play, mixed with hinted move
     if options.is_empty() or (hint is none and rng.below(3) == 0) {
       undos = 1 + rng.below(min(4, visits.size - 1))
       visits.truncate(visits.size - undos)
-      expect play_each(edit sitting, "undo {undos}; hint") == visits[visits.size - 1].reply
+      expect play_each(edit game, "undo {undos}; hint") == visits[visits.size - 1].reply
       continue
     }
 
@@ -282,7 +282,7 @@ test "hints and warnings keep their rules in random play, mixed with hinted move
     }
 
     morning = after_all(here.morning, actions_in(line))
-    visits.push(Visit { morning, reply: play_each(edit sitting, "{line}; hint") })
-    check_visit(sitting, visits, stops)
+    visits.push(Visit { morning, reply: play_each(edit game, "{line}; hint") })
+    check_visit(game, visits, stops)
   }
 }

@@ -13,8 +13,8 @@ test "the game ends at quit, or at the end of the input" with scenarios {
 }
 
 test "the program begins with the welcome, the breakfast's tasks and the screen" with scenarios {
-  var sitting = Game.new(2)
-  view = enter(edit sitting, "look")
+  var game = Game.new(2)
+  view = enter(edit game, "look")
   with_game(() => {
     expect run_command("2").stdout == """
       BREAKFAST ON THE CLIFF

@@ -43,8 +43,8 @@ table describe_chore(chore: Chore) -> Str {
 }
 
 pub fn warn_of(sliders: [Slider]) -> Text {
-  slides = sliders.map(slider => "the {slider.thing.name} {slider.direction.word}")
-  "Stopped to warn you: the next action would slide {list_text(slides)}."
+  phrases = sliders.map(slider => "the {slider.thing.name} {slider.direction.word}")
+  "Stopped to warn you: the next action would slide {list_text(phrases)}."
 }
 
 pub fn explain(refusal: Refusal) -> Text {

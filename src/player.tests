@@ -3,7 +3,7 @@
 import random
 import ./breakfasts
 import ./commands
-import ./game { Game }
+import ./game { Game, Number }
 import ./introductions { welcome }
 import ./reader { Reading, read_screen, too_wide }
 import ./samples { every_action }
@@ -13,9 +13,9 @@ pub data Player { game: Game, last_seen: Reading }
 
 const other_lines = ["undo", "undo 3", "hint", "look", "list", "help", "dance", "ana take"]
 
-pub fn Player.new(number: game.Number) -> Player {
-  sitting = Game.new(number)
-  Player { game: sitting, last_seen: read_screen(welcome(sitting)) else panic("no screen") }
+pub fn Player.new(number: Number) -> Player {
+  game = Game.new(number)
+  Player { game, last_seen: read_screen(welcome(game)) else panic("no screen") }
 }
 
 pub fn Player.enter(edit self, line: Str) {

@@ -7,9 +7,9 @@ pub fn view(game: Game) -> Text {
   breakfast = game.breakfast()
   task_count = breakfast.start.tasks_left.size
   tasks_done = task_count - game.now.morning.tasks_left.size
-  progress = "{tasks_done} of {task_count} tasks done, in {move_count_text(game.past.size)}"
+  tally = "{tasks_done} of {task_count} tasks done, in {move_count_text(game.past.size)}"
   drawing =
-    "{breakfast.title}: {progress} (par {breakfast.route.size})\n{screen.draw(game.now.morning)}"
+    "{breakfast.title}: {tally} (par {breakfast.route.size})\n{screen.draw(game.now.morning)}"
   if game.now.morning.is_finished() {
     "{drawing}\n\n{ending(game)}"
   } else if game.now.outlook is :lost {
@@ -45,7 +45,8 @@ fn ending(game: Game) -> Text {
     "Ana and Ben fold the platform, and climb the last pitch into the sun."
   }
 
-  "Breakfast is over in {move_count_text(game.past.size)}, and nothing was spilled. {verdict}\n{onward}"
+  made = move_count_text(game.past.size)
+  "Breakfast is over in {made}, and nothing was spilled. {verdict}\n{onward}"
 }
 
 pub fn move_count_text(count: Int) -> Text { count.with_noun("move", "moves") }

@@ -24,6 +24,14 @@ pub fn attempt(morning: Morning, action: Action) -> Accepted {
     result.sliders.is_empty() != anything_slid(morning.layout, result.next.layout)
   }
 
+  // A refusal for a spill passes on just what the rules found, and adds no slide to blame.
+  claim if morning.after(action) fails Spill(spill) {
+    fails Refusal.spill(things, tilt, sliders)
+      and things == spill.things
+      and tilt == spill.blamed().tilt()
+      and (sliders.is_empty() or anything_slid(morning.layout, spill.blamed()))
+  }
+
   before = morning.layout
   next = morning.after(action) catch problem {
     fail match problem {

@@ -145,4 +145,4 @@ The game's speed, and how often it can't tell, are only measured, by `slow/rando
 A search that always gave up would satisfy the proofs, but in about 200,000 random positions this
 one never did. A move takes a millisecond or two on average, and the slowest take up to roughly a
 tenth of a second, depending on the machine and its load. Each move has its own search, so the
-slowest known line of 20 takes about a second, and one whose searches all gave up would take a few.
+slowest known line of 20 takes a second or two. One whose searches all gave up would take longer.
